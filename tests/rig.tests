@@ -1,0 +1,72 @@
+// A simulated device with a noisy sensor, which the tests turn, shake and carry about.
+
+import math { tau }
+import motion { Sample, Tracker, Vector }
+import random
+import vectors { vec3 }
+
+// Samples per second, over the range that phones offer.
+pub type Rate = Int where 25 <= it <= 400
+
+// In degrees. `incline` is 0 face up, 90 upright and 180 face down. `roll` is how far the device is
+// turned counterclockwise from portrait.
+pub data Attitude { incline: F64, roll: F64 = 0.0 }
+
+pub const face_up = Attitude { incline: 0.0 }
+
+pub fn upright(roll: F64) -> Attitude { Attitude { incline: 90.0, roll } }
+
+// What a perfect sensor reads at rest.
+pub fn Attitude.gravity(self) -> Vector {
+  incline = @incline.to_radians()
+  roll = @roll.to_radians()
+  vec3(incline.sin() * roll.sin(), incline.sin() * roll.cos(), incline.cos()) * 9.81
+}
+
+pub fn wave(hertz: F64, seconds: F64) -> F64 { (tau * hertz * seconds).sin() }
+
+pub data Rig {
+  tracker: Tracker,
+  attitude: Attitude,
+  period: Duration,
+  rng: random.Rng,
+  now: Duration = 0s,
+}
+
+// The device has been at rest for two seconds.
+pub fn Rig.new(attitude: Attitude, rate: Rate = 50) -> Rig {
+  var rig = Rig { tracker: Tracker.new(), attitude, period: 1s / rate, rng: random.new(rate) }
+  rig.hold(2s)
+  rig
+}
+
+// Sends the samples of a signal, which is a function of the seconds since it began.
+pub fn Rig.play(edit self, duration: Duration, signal: fn(F64) -> Vector) {
+  start = @now
+  while @now - start < duration {
+    @now += @period
+    noise = vec3(@rng.normal(), @rng.normal(), @rng.normal()) * 0.05
+    acceleration = signal((@now - start).float_seconds()) + noise
+    @tracker.add(Sample { at: @now, acceleration }) catch e { panic("{e}") }
+  }
+}
+
+// Moves the device about without turning it.
+pub fn Rig.push(edit self, duration: Duration, movement: fn(F64) -> Vector) {
+  gravity = @attitude.gravity()
+  @play(duration, seconds => gravity + movement(seconds))
+}
+
+pub fn Rig.hold(edit self, duration: Duration) { @push(duration, _ => vec3(0.0, 0.0, 0.0)) }
+
+// Turns the device at an even speed.
+pub fn Rig.turn_to(edit self, target: Attitude, duration: Duration = 400ms) {
+  start = @attitude
+  @play(duration, seconds => {
+    part = min(seconds / duration.float_seconds(), 1.0)
+    incline = start.incline + (target.incline - start.incline) * part
+    Attitude { incline, roll: start.roll + (target.roll - start.roll) * part }.gravity()
+  })
+
+  @attitude = target
+}

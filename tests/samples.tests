@@ -1,0 +1,66 @@
+import motion { Sample, Tracker, Vector }
+import vectors { vec3 }
+import ./rig { Rate, Rig, face_up, upright, wave }
+
+const level = vec3(0.0, 0.0, 9.8)
+
+fn is_near(found: Vector?, expected: Vector, tolerance: F64) -> Bool {
+  found is some(vector) and (vector - expected).length() <= tolerance
+}
+
+test "nothing is known before the first sample" {
+  expect Tracker.new().gravity() is none and Tracker.new().movement() is none
+}
+
+test "after a turn, it's all gravity again" (rate: Rate) {
+  var rig = Rig(face_up, rate)
+  rig.turn_to(upright(0.0))
+  rig.hold(1s)
+  expect is_near(rig.tracker.gravity(), vec3(0.0, 9.81, 0.0), 0.15)
+  expect is_near(rig.tracker.movement(), vec3(0.0, 0.0, 0.0), 0.3)
+}
+
+test "a quick swirl is mostly movement" (rate: Rate) {
+  var rig = Rig(face_up, rate)
+  rig.push(1s, seconds => vec3(wave(5.0, seconds), wave(5.0, seconds + 0.05), 0.0) * 6.0)
+  expect is_near(rig.tracker.gravity(), level, 1.2)
+  expect rig.tracker.movement() is some(movement) and movement.length() > 5.0
+}
+
+test "gravity follows at the same speed at any sample rate" {
+  var rig = Rig(face_up, each(25, 100, 400))
+  rig.play(200ms, _ => vec3(0.0, 9.81, 0.0))
+  expect is_near(rig.tracker.gravity(), vec3(0.0, 6.2, 3.6), 0.1)
+}
+
+test "a hard knock hardly moves gravity" {
+  var rig = Rig(face_up)
+  rig.push(20ms, _ => vec3(500.0, 0.0, 0.0))
+  expect is_near(rig.tracker.gravity(), level, 2.0)
+}
+
+test "a sample that's out of range is refused" {
+  bad = each(F64.nan(), F64.infinity(), -1.1e6)
+  acceleration = each(vec3(bad, 0.0, 0.0), vec3(0.0, bad, 0.0), vec3(0.0, 0.0, bad))
+  var tracker = Tracker.new()
+  expect tracker.add(Sample { at: 0s, acceleration }) fails :out_of_range
+  expect tracker.gravity() is none
+}
+
+test "time may stand still, but it only goes back after a restart" {
+  var tracker = Tracker.new()
+  for at in [5s, 5s] {
+    expect tracker.add(Sample { at, acceleration: level }) succeeds
+  }
+
+  expect tracker.add(Sample { at: -1s, acceleration: level }) fails :out_of_order
+  tracker.restart()
+  expect tracker.add(Sample { at: -1s, acceleration: level }) succeeds
+}
+
+test "after a gap, the old gravity doesn't show as movement" {
+  var rig = Rig(upright(180.0))
+  rig.now += 1s
+  rig.play(20ms, _ => level)
+  expect is_near(rig.tracker.movement(), vec3(0.0, 0.0, 0.0), 0.3)
+}
