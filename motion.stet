@@ -8,10 +8,16 @@ pub module
 must not panic
 
 import ./core/gravity { Reading }
+import ./core/pose { may_be_flat }
+import ./core/settling { Settling }
 
 // An acceleration in m/s². With the device upright and facing its user, x points right, y points up
 // and z points at the user. At rest, it's 1 g toward the sky.
 pub type Vector = gravity.Vector
+
+// portrait, landscape_left, upside_down or landscape_right. Left and right are where the device's
+// top edge points.
+pub type Orientation = pose.Orientation
 
 // 1 g, in m/s².
 pub const standard_gravity = gravity.standard_gravity
@@ -36,34 +42,66 @@ BadSample is Shown {
   }
 }
 
+// What the interface should show after a sample.
+pub data Update { orientation: Orientation }
+
 // Follows one device.
-pub type Tracker { latest: Latest? = none }
+pub type Tracker {
+  pub readonly orientation: Orientation,
+  touches: Size = 0,
+  latest: Latest? = none,
+  settling: Settling = Settling.new(),
+}
 
 type Latest { at: Duration, reading: Reading }
 
-pub fn Tracker.new() -> Tracker { Tracker {} }
+// The screen stays in `orientation` until the device settles in another.
+pub fn Tracker.new(orientation: Orientation = :portrait) -> Tracker { Tracker { orientation } }
 
 // Takes the next sample. One that's refused changes nothing.
-pub fn Tracker.add(edit self, sample: Sample) fails BadSample {
+pub fn Tracker.add(edit self, sample: Sample) -> Update fails BadSample {
   claim fails
     == (not is_in_range(sample.acceleration)
       or (old @latest is some(latest) and sample.at < latest.at))
-  claim if fails { identical(self, old self) }
+  claim if fails { identical(self, old self) } else { result.orientation == @orientation }
+  claim if @touches > 0 { @orientation == old @orientation }
 
   if not is_in_range(sample.acceleration) { fail :out_of_range }
   if @latest is some(latest) and sample.at < latest.at { fail :out_of_order }
 
-  reading = if @latest is some(latest) and sample.at - latest.at <= max_sample_gap {
-    latest.reading.next(sample.acceleration, sample.at - latest.at)
-  } else {
-    Reading.first(sample.acceleration)
+  reading = @read(sample)
+  settled = if @touches == 0 { @settling.follow(reading) } else { none }
+  if settled is some(orientation) and not may_be_flat(reading) { @orientation = orientation }
+  Update { orientation: @orientation }
+}
+
+fn Tracker.read(edit self, sample: Sample) -> Reading {
+  if @latest is some(latest) and sample.at - latest.at > max_sample_gap { @restart() }
+  reading = match @latest {
+    some(latest) => latest.reading.next(sample.acceleration, sample.at - latest.at)
+    none => Reading.first(sample.acceleration)
   }
 
   @latest = Latest { at: sample.at, reading }
+  reading
+}
+
+// Says how many fingers are on the screen. Call it whenever that changes. After a touch, the device
+// has to settle again, so that the screen doesn't turn between two quick taps.
+pub fn Tracker.set_touches(edit self, count: Size) {
+  claim @touches == count and @orientation == old @orientation
+
+  @touches = count
+  if count > 0 { @settling = Settling.new() }
 }
 
 // Forgets the samples so far, so that the next may have any time. Call it if your clock is reset.
-pub fn Tracker.restart(edit self) { @latest = none }
+pub fn Tracker.restart(edit self) {
+  claim @orientation == old @orientation
+
+  @latest = none
+  @settling = Settling.new()
+}
 
 // The part of the latest sample that's gravity, or none before the first sample.
 pub fn Tracker.gravity(self) -> Vector? { @latest?.reading.gravity }

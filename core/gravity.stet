@@ -15,21 +15,24 @@ const smoothing_time = 200ms
 // the rest after the knock would look like a movement the other way.
 const strongest_pull = 2.0 * standard_gravity
 
-// One sample, taken apart.
-pub data Reading { acceleration: Vector, gravity: Vector }
+// One sample, taken apart. `elapsed` is the time since the sample before it.
+pub data Reading { acceleration: Vector, gravity: Vector, elapsed: Duration }
 
 // With no history, the best guess is that the sample is all gravity, up to 1 g.
 pub fn Reading.first(acceleration: Vector) -> Reading {
-  Reading { acceleration, gravity: shortened_to(acceleration, standard_gravity) }
+  Reading { acceleration, gravity: shortened_to(acceleration, standard_gravity), elapsed: 0s }
 }
 
 pub fn Reading.next(self, acceleration: Vector, elapsed: Duration) -> Reading {
   weight = 1.0 - (-elapsed.float_seconds() / smoothing_time.float_seconds()).exp()
   pull = shortened_to(acceleration - @gravity, strongest_pull)
-  Reading { acceleration, gravity: @gravity + pull * weight }
+  Reading { acceleration, gravity: @gravity + pull * weight, elapsed }
 }
 
 pub fn Reading.movement(self) -> Vector { @acceleration - @gravity }
+
+// The direction of the sky, as a unit vector, or zero if there's no gravity at all.
+pub fn Reading.up(self) -> Vector { @gravity.normalize_or_zero() }
 
 fn shortened_to(vector: Vector, limit: F64) -> Vector {
   length = vector.length()

@@ -1,7 +1,7 @@
 // A simulated device with a noisy sensor, which the tests turn, shake and carry about.
 
 import math { tau }
-import motion { Sample, Tracker, Vector }
+import motion { Orientation, Sample, Tracker, Vector }
 import random
 import vectors { vec3 }
 
@@ -31,6 +31,7 @@ pub data Rig {
   period: Duration,
   rng: random.Rng,
   now: Duration = 0s,
+  turns: List<Orientation> = [],
 }
 
 // The device has been at rest for two seconds.
@@ -47,7 +48,9 @@ pub fn Rig.play(edit self, duration: Duration, signal: fn(F64) -> Vector) {
     @now += @period
     noise = vec3(@rng.normal(), @rng.normal(), @rng.normal()) * 0.05
     acceleration = signal((@now - start).float_seconds()) + noise
-    @tracker.add(Sample { at: @now, acceleration }) catch e { panic("{e}") }
+    before = @tracker.orientation
+    update = @tracker.add(Sample { at: @now, acceleration }) catch e { panic("{e}") }
+    if update.orientation != before { @turns.push(update.orientation) }
   }
 }
 

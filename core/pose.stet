@@ -1,0 +1,55 @@
+// What an acceleration says about how the device is held.
+
+import ./gravity { Reading, Vector, standard_gravity }
+
+// In landscape_left the device's top edge points to its user's left, and in landscape_right to
+// their right.
+pub type Orientation = portrait | landscape_left | upside_down | landscape_right
+
+const tan_20 = 0.364
+const tan_25 = 0.466
+const tan_30 = 0.577
+const cos_20 = 0.94
+
+// With less than this along the screen, as in a fall, there's no telling which edge is up.
+const weakest_pull = 3.0
+
+// Whether the screen is within 20° of level, facing up or down.
+pub fn is_flat(acceleration: Vector) -> Bool {
+  along_screen(acceleration) <= tan_20 * acceleration.z.abs()
+}
+
+// Whether the device is flat, or might be. Gravity lags when it's laid down, so the sample counts
+// too. And a flat device that's slid along a table or braked in a car seems to tilt, but the whole
+// of gravity still goes through its screen.
+pub fn may_be_flat(reading: Reading) -> Bool {
+  is_flat(reading.gravity)
+    or is_flat(reading.acceleration)
+    or reading.acceleration.z.abs() >= cos_20 * standard_gravity
+}
+
+// Whether the device is at least 25° from level. The margin over `is_flat` absorbs a wobble.
+pub fn is_raised(acceleration: Vector) -> Bool {
+  along_screen(acceleration) >= max(weakest_pull, tan_25 * acceleration.z.abs())
+}
+
+// The orientation that a raised device is within 30° of. That leaves a band 30° wide around each
+// boundary, in which it has none.
+pub fn clear_orientation(acceleration: Vector) -> Orientation? {
+  x = acceleration.x
+  y = acceleration.y
+  if not is_raised(acceleration) { return none }
+  if x.abs() <= tan_30 * y.abs() {
+    return if y > 0.0 { :portrait } else { :upside_down }
+  }
+
+  if y.abs() <= tan_30 * x.abs() {
+    return if x > 0.0 { :landscape_left } else { :landscape_right }
+  }
+
+  none
+}
+
+fn along_screen(acceleration: Vector) -> F64 {
+  (acceleration.x * acceleration.x + acceleration.y * acceleration.y).sqrt()
+}
