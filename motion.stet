@@ -10,6 +10,7 @@ must not panic
 import ./core/gravity { Reading }
 import ./core/pose { may_be_flat }
 import ./core/settling { Settling }
+import ./core/shake { Shake }
 
 // An acceleration in m/s². With the device upright and facing its user, x points right, y points up
 // and z points at the user. At rest, it's 1 g toward the sky.
@@ -42,8 +43,10 @@ BadSample is Shown {
   }
 }
 
-// What the interface should show after a sample.
-pub data Update { orientation: Orientation }
+pub type Gesture = shake
+
+// What the interface should show after a sample, and the gesture that the sample completed.
+pub data Update { orientation: Orientation, gesture: Gesture? }
 
 // Follows one device.
 pub type Tracker {
@@ -51,6 +54,7 @@ pub type Tracker {
   touches: Size = 0,
   latest: Latest? = none,
   settling: Settling = Settling.new(),
+  shake: Shake = Shake.new(),
 }
 
 type Latest { at: Duration, reading: Reading }
@@ -64,15 +68,20 @@ pub fn Tracker.add(edit self, sample: Sample) -> Update fails BadSample {
     == (not is_in_range(sample.acceleration)
       or (old @latest is some(latest) and sample.at < latest.at))
   claim if fails { identical(self, old self) } else { result.orientation == @orientation }
-  claim if @touches > 0 { @orientation == old @orientation }
+  claim if @touches > 0 or @is_shaking() { @orientation == old @orientation }
+  claim if succeeds {
+    (result.gesture == :shake) == (@is_shaking() and not (old self).is_shaking())
+  }
 
   if not is_in_range(sample.acceleration) { fail :out_of_range }
   if @latest is some(latest) and sample.at < latest.at { fail :out_of_order }
 
   reading = @read(sample)
   settled = if @touches == 0 { @settling.follow(reading) } else { none }
-  if settled is some(orientation) and not may_be_flat(reading) { @orientation = orientation }
-  Update { orientation: @orientation }
+  began_shaking = @shake.follow(reading.movement(), reading.elapsed)
+  may_turn = not may_be_flat(reading) and not @shake.is_agitated()
+  if may_turn and settled is some(orientation) { @orientation = orientation }
+  Update { orientation: @orientation, gesture: if began_shaking { :shake } else { none } }
 }
 
 fn Tracker.read(edit self, sample: Sample) -> Reading {
@@ -97,11 +106,15 @@ pub fn Tracker.set_touches(edit self, count: Size) {
 
 // Forgets the samples so far, so that the next may have any time. Call it if your clock is reset.
 pub fn Tracker.restart(edit self) {
-  claim @orientation == old @orientation
+  claim @orientation == old @orientation and @is_shaking() == (old self).is_shaking()
 
   @latest = none
   @settling = Settling.new()
+  @shake.interrupt()
 }
+
+// Whether a shake has been reported, and is still going on.
+pub fn Tracker.is_shaking(self) -> Bool { @shake.is_shaking }
 
 // The part of the latest sample that's gravity, or none before the first sample.
 pub fn Tracker.gravity(self) -> Vector? { @latest?.reading.gravity }

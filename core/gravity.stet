@@ -11,22 +11,25 @@ pub const standard_gravity = 9.80665
 // The estimate covers 63% of a change in this long, whatever the sample rate.
 const smoothing_time = 200ms
 
-// A knock pulls on the estimate no harder than this. Otherwise the estimate would overshoot, and
-// the rest after the knock would look like a movement the other way.
-const strongest_pull = 2.0 * standard_gravity
+// The estimate never grows past this, or the rest after a knock would look like a hard movement the
+// other way. The margin over 1 g is for a sensor that reads high.
+const strongest_gravity = 1.2 * standard_gravity
 
 // One sample, taken apart. `elapsed` is the time since the sample before it.
 pub data Reading { acceleration: Vector, gravity: Vector, elapsed: Duration }
 
-// With no history, the best guess is that the sample is all gravity, up to 1 g.
+// With no history, the best guess is that the sample is all gravity.
 pub fn Reading.first(acceleration: Vector) -> Reading {
-  Reading { acceleration, gravity: shortened_to(acceleration, standard_gravity), elapsed: 0s }
+  Reading { acceleration, gravity: capped(acceleration), elapsed: 0s }
 }
 
 pub fn Reading.next(self, acceleration: Vector, elapsed: Duration) -> Reading {
   weight = 1.0 - (-elapsed.float_seconds() / smoothing_time.float_seconds()).exp()
-  pull = shortened_to(acceleration - @gravity, strongest_pull)
-  Reading { acceleration, gravity: @gravity + pull * weight, elapsed }
+
+  // The mean of both ends stands for the time between them. With the new sample alone, a slow
+  // sensor's gravity would swallow part of each movement.
+  mean = (@acceleration + acceleration) / 2.0
+  Reading { acceleration, gravity: capped(@gravity.mix(mean, weight)), elapsed }
 }
 
 pub fn Reading.movement(self) -> Vector { @acceleration - @gravity }
@@ -34,7 +37,7 @@ pub fn Reading.movement(self) -> Vector { @acceleration - @gravity }
 // The direction of the sky, as a unit vector, or zero if there's no gravity at all.
 pub fn Reading.up(self) -> Vector { @gravity.normalize_or_zero() }
 
-fn shortened_to(vector: Vector, limit: F64) -> Vector {
-  length = vector.length()
-  if length > limit { vector * (limit / length) } else { vector }
+fn capped(gravity: Vector) -> Vector {
+  length = gravity.length()
+  if length > strongest_gravity { gravity * (strongest_gravity / length) } else { gravity }
 }

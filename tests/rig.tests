@@ -1,7 +1,7 @@
 // A simulated device with a noisy sensor, which the tests turn, shake and carry about.
 
 import math { tau }
-import motion { Orientation, Sample, Tracker, Vector }
+import motion { Gesture, Orientation, Sample, Tracker, Vector }
 import random
 import vectors { vec3 }
 
@@ -32,6 +32,7 @@ pub data Rig {
   rng: random.Rng,
   now: Duration = 0s,
   turns: List<Orientation> = [],
+  gestures: List<Gesture> = [],
 }
 
 // The device has been at rest for two seconds.
@@ -51,6 +52,7 @@ pub fn Rig.play(edit self, duration: Duration, signal: fn(F64) -> Vector) {
     before = @tracker.orientation
     update = @tracker.add(Sample { at: @now, acceleration }) catch e { panic("{e}") }
     if update.orientation != before { @turns.push(update.orientation) }
+    if update.gesture is some(gesture) { @gestures.push(gesture) }
   }
 }
 
@@ -72,4 +74,9 @@ pub fn Rig.turn_to(edit self, target: Attitude, duration: Duration = 400ms) {
   })
 
   @attitude = target
+}
+
+// Shakes the device from side to side.
+pub fn Rig.shake(edit self, duration: Duration) {
+  @push(duration, seconds => vec3(22.0 * wave(4.0, seconds), 0.0, 0.0))
 }

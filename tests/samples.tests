@@ -29,14 +29,18 @@ test "a quick swirl is mostly movement" (rate: Rate) {
 
 test "gravity follows at the same speed at any sample rate" {
   var rig = Rig(face_up, each(25, 100, 400))
-  rig.play(200ms, _ => vec3(0.0, 9.81, 0.0))
-  expect is_near(rig.tracker.gravity(), vec3(0.0, 6.2, 3.6), 0.1)
+  rig.push(400ms, seconds => vec3(10.0 * seconds, 0.0, 0.0))
+
+  // A filter with a time constant of 0.2 s trails this ramp by 2 * (1 - e^-2).
+  expect is_near(rig.tracker.gravity(), vec3(2.27, 0.0, 9.81), 0.1)
 }
 
-test "a hard knock hardly moves gravity" {
-  var rig = Rig(face_up)
-  rig.push(20ms, _ => vec3(500.0, 0.0, 0.0))
-  expect is_near(rig.tracker.gravity(), level, 2.0)
+test "gravity is back within a second of any knock" (rate: Rate) {
+  var rig = Rig(face_up, rate)
+  rig.push(20ms, _ => vec3(500_000.0, 0.0, 0.0))
+  expect rig.tracker.gravity() is some(gravity) and gravity.length() < 12.0
+  rig.hold(1s)
+  expect is_near(rig.tracker.gravity(), level, 0.3)
 }
 
 test "a sample that's out of range is refused" {

@@ -1,0 +1,98 @@
+// Recognizes a shake: hard strokes, back and forth, at the pace of a hand.
+
+import ./gravity { Vector }
+
+// A stroke is a movement of at least this many m/s². It's above 1 g because a body can't come down
+// faster than it falls, so however hard its steps land, they all make strokes the same way.
+const stroke_strength = 12.0
+
+// A weaker movement than a stroke keeps a shake going, so that one that flags isn't taken for two.
+const stir_strength = 8.0
+
+// A shake is over once nothing has stirred for this long.
+const end_time = 500ms
+
+// Reversals that come faster than this are a rattle, and slower ones are separate moves.
+const shortest_stroke = 40ms
+const longest_stroke = 350ms
+
+// A bump has a hit, a rebound and perhaps some ringing, and is over sooner than this.
+const strokes_needed = 4
+const time_needed = 400ms
+
+// Something springy rings for longer, but dies away. So a stroke only completes a shake if it's
+// half as hard as the hardest so far, which is forgotten over about this long.
+const peak_memory = 1s
+
+pub type Shake {
+  // Whether a shake has been reported, and hasn't ended.
+  pub readonly is_shaking: Bool = false,
+  calm_for: Duration = 0s,
+  run: Run? = none,
+}
+
+// Strokes that may become a shake. `direction` is the latest one's, as a unit vector.
+type Run {
+  direction: Vector,
+  peak: F64,
+  strokes: StrokeCount = 1,
+  duration: Duration = 0s,
+  since_stroke: Duration = 0s,
+}
+
+type StrokeCount = Int where 1 <= it <= strokes_needed
+
+pub fn Shake.new() -> Shake { Shake {} }
+
+// Returns true at the one sample where a shake is recognized.
+pub fn Shake.follow(edit self, movement: Vector, elapsed: Duration) -> Bool {
+  claim result == (@is_shaking and not old @is_shaking)
+
+  @calm_for = if movement.length() >= stir_strength { 0s } else { @calm_for + elapsed }
+  if @is_shaking {
+    @is_shaking = @calm_for < end_time
+    return false
+  }
+
+  @run = next_run(@run, movement, elapsed)
+  @is_shaking = @run is some(run) and run.is_completed_by(movement)
+  if @is_shaking { @run = none }
+  @is_shaking
+}
+
+// Whether the device is being shaken, or may be between the first strokes of a shake.
+pub fn Shake.is_agitated(self) -> Bool { @is_shaking or @calm_for < longest_stroke }
+
+// For a gap in the samples. Nobody saw the device calm down, so a shake carries on across it.
+pub fn Shake.interrupt(edit self) {
+  claim @is_shaking == old @is_shaking
+
+  @calm_for = 0s
+  @run = none
+}
+
+fn next_run(previous: Run?, movement: Vector, elapsed: Duration) -> Run? {
+  strength = movement.length()
+  is_stroke = strength >= stroke_strength
+  direction = movement.normalize_or_zero()
+  fresh: Run? = if is_stroke { Run { direction, peak: strength } } else { none }
+
+  var run = previous else return fresh
+  run.duration += elapsed
+  run.since_stroke += elapsed
+  run.peak =
+    max(strength, run.peak * (-elapsed.float_seconds() / peak_memory.float_seconds()).exp())
+  if run.since_stroke > longest_stroke { return fresh }
+
+  // A turn of 120° or more is a reversal, so shaking in circles counts too.
+  is_reversal = is_stroke and direction.dot(run.direction) <= -0.5
+  if not is_reversal { return run }
+  if run.since_stroke < shortest_stroke { return fresh }
+  Run { ..run, direction, strokes: min(run.strokes + 1, strokes_needed), since_stroke: 0s }
+}
+
+fn Run.is_completed_by(self, movement: Vector) -> Bool {
+  @strokes == strokes_needed
+    and @duration >= time_needed
+    and movement.length() >= max(stroke_strength, @peak / 2.0)
+}

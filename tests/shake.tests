@@ -1,0 +1,114 @@
+import vectors { vec3 }
+import ./rig { Rate, Rig, face_up, upright, wave }
+
+const directions = [vec3(1.0, 0.0, 0.0), vec3(0.0, -1.0, 0.0), vec3(0.0, 0.6, 0.8)]
+
+test "a shake is reported once, whatever its pace, strength and direction" (rate: Rate) {
+  (hertz, strength) = each((2.0, 18.0), (4.0, 15.0), (4.0, 80.0), (7.0, 25.0))
+  direction = each(directions)
+  var rig = Rig(upright(0.0), rate)
+  rig.push(1.2s, seconds => direction * strength * wave(hertz, seconds))
+  expect rig.gestures == [:shake] and rig.tracker.is_shaking()
+  rig.push(5s, seconds => direction * strength * wave(hertz, seconds))
+  rig.hold(1s)
+  expect rig.gestures == [:shake] and rig.turns == [] and not rig.tracker.is_shaking()
+}
+
+test "shaking in circles counts" (rate: Rate) {
+  var rig = Rig(upright(0.0), rate)
+  rig.push(2s, seconds => vec3(wave(4.0, seconds), wave(4.0, seconds + 0.0625), 0.0) * 18.0)
+  expect rig.gestures == [:shake]
+}
+
+test "a shake that's much harder one way counts" (rate: Rate) {
+  var rig = Rig(upright(0.0), rate)
+  rig.push(2s, seconds => vec3(0.0, if wave(3.0, seconds) > 0.7 { 45.0 } else { -20.0 }, 0.0))
+  expect rig.gestures == [:shake]
+}
+
+test "a shake that begins with a hard knock counts" (rate: Rate) {
+  var rig = Rig(upright(0.0), rate)
+  rig.push(40ms, _ => vec3(-100.0, 0.0, 0.0))
+  rig.shake(1.5s)
+  expect rig.gestures == [:shake]
+}
+
+test "a shake that flags, falters or changes direction is still one" (rate: Rate) {
+  var rig = Rig(upright(0.0), rate)
+  rig.shake(1s)
+  rig.push(2s, seconds => vec3(10.0 * wave(4.0, seconds), 0.0, 0.0))
+  rig.shake(1s)
+  rig.hold(300ms)
+  rig.push(2s, seconds => vec3(0.0, 0.0, 22.0 * wave(4.0, seconds)))
+  expect rig.gestures == [:shake]
+}
+
+test "a shake that loses some samples is still one" {
+  var rig = Rig(upright(0.0))
+  rig.shake(1s)
+  rig.now += each(200ms, 490ms, 3s)
+  rig.shake(2s)
+  expect rig.gestures == [:shake]
+}
+
+test "shakes with a rest between them are each reported" (rate: Rate) {
+  var rig = Rig(face_up, rate)
+  for _ in 0..3 {
+    rig.shake(750ms)
+    rig.hold(600ms)
+  }
+
+  expect rig.gestures == [:shake, :shake, :shake]
+}
+
+test "a single bump never counts, however hard or long" (rate: Rate) {
+  strength = each(15.0, 60.0, 5000.0)
+  direction = each(directions)
+  var rig = Rig(face_up, rate)
+  rig.push(each(10ms, 100ms, 500ms), _ => direction * strength)
+  rig.hold(2s)
+  expect rig.gestures == [] and rig.turns == []
+}
+
+test "nor does a bump that rings" (rate: Rate) {
+  hertz = each(4.0, 8.0, 15.0, 47.0)
+  (strength, decay) = each((40.0, 0.3), (150.0, 0.25), (1000.0, 0.1))
+  var rig = Rig(upright(0.0), rate)
+  rig.push(
+    3s,
+    seconds => vec3(strength * (-seconds / decay).exp() * wave(hertz, seconds), 0.0, 0.0),
+  )
+  expect rig.gestures == [] and rig.turns == []
+}
+
+test "nor does a drop that bounces" (rate: Rate) {
+  var rig = Rig(face_up, rate)
+  for fall in [450ms, 250ms, 140ms, 80ms, 40ms] {
+    rig.play(fall, _ => vec3(0.0, 0.0, 0.0))
+    rig.push(20ms, _ => vec3(0.0, 0.0, 150.0))
+  }
+
+  rig.hold(2s)
+  expect rig.gestures == [] and rig.turns == []
+}
+
+test "nor do separate bumps, or an engine's rattle" {
+  var rig = Rig(face_up, 200)
+  for strength in [30.0, -30.0, 30.0, -30.0, 30.0, -30.0] {
+    rig.push(30ms, _ => vec3(strength, 0.0, 0.0))
+    rig.hold(400ms)
+  }
+
+  rig.push(3s, seconds => vec3(20.0 * wave(30.0, seconds), 0.0, 0.0))
+  expect rig.gestures == []
+}
+
+test "a device that's turned as it's shaken only turns its screen afterward" (rate: Rate) {
+  strength = each(10.0, 22.0)
+  var rig = Rig(upright(0.0), rate)
+  rig.attitude = upright(90.0)
+  rig.push(3s, seconds => vec3(strength * wave(4.0, seconds), 0.0, 0.0))
+  expect rig.turns == []
+  rig.hold(1s)
+  expect rig.turns == [:landscape_left]
+}
