@@ -8,7 +8,8 @@ pub module
 must not panic
 
 import ./core/gravity { Reading }
-import ./core/pose { may_be_flat }
+import ./core/pose { is_flat, may_be_flat }
+import ./core/screen { Screen }
 import ./core/settling { Settling }
 import ./core/shake { Shake }
 
@@ -43,6 +44,8 @@ BadSample is Shown {
   }
 }
 
+pub type NothingAllowed = screen.NothingAllowed
+
 pub type Gesture = shake
 
 // What the interface should show after a sample, and the gesture that the sample completed.
@@ -50,7 +53,7 @@ pub data Update { orientation: Orientation, gesture: Gesture? }
 
 // Follows one device.
 pub type Tracker {
-  pub readonly orientation: Orientation,
+  screen: Screen,
   touches: Size = 0,
   latest: Latest? = none,
   settling: Settling = Settling.new(),
@@ -59,16 +62,18 @@ pub type Tracker {
 
 type Latest { at: Duration, reading: Reading }
 
-// The screen stays in `orientation` until the device settles in another.
-pub fn Tracker.new(orientation: Orientation = :portrait) -> Tracker { Tracker { orientation } }
+// The screen allows every orientation, and stays in this one until the device settles in another.
+pub fn Tracker.new(orientation: Orientation = :portrait) -> Tracker {
+  Tracker { screen: Screen.new(orientation) }
+}
 
 // Takes the next sample. One that's refused changes nothing.
 pub fn Tracker.add(edit self, sample: Sample) -> Update fails BadSample {
   claim fails
     == (not is_in_range(sample.acceleration)
       or (old @latest is some(latest) and sample.at < latest.at))
-  claim if fails { identical(self, old self) } else { result.orientation == @orientation }
-  claim if @touches > 0 or @is_shaking() { @orientation == old @orientation }
+  claim if fails { identical(self, old self) } else { result.orientation == @orientation() }
+  claim if @touches > 0 or @is_shaking() { @orientation() == (old self).orientation() }
   claim if succeeds {
     (result.gesture == :shake) == (@is_shaking() and not (old self).is_shaking())
   }
@@ -79,9 +84,12 @@ pub fn Tracker.add(edit self, sample: Sample) -> Update fails BadSample {
   reading = @read(sample)
   settled = if @touches == 0 { @settling.follow(reading) } else { none }
   began_shaking = @shake.follow(reading.movement(), reading.elapsed)
-  may_turn = not may_be_flat(reading) and not @shake.is_agitated()
-  if may_turn and settled is some(orientation) { @orientation = orientation }
-  Update { orientation: @orientation, gesture: if began_shaking { :shake } else { none } }
+  if is_flat(reading.gravity) { @screen.lay_flat() }
+  if @touches == 0 and not may_be_flat(reading) and not @shake.is_agitated() {
+    @screen.follow(settled)
+  }
+
+  Update { orientation: @orientation(), gesture: if began_shaking { :shake } else { none } }
 }
 
 fn Tracker.read(edit self, sample: Sample) -> Reading {
@@ -98,20 +106,39 @@ fn Tracker.read(edit self, sample: Sample) -> Reading {
 // Says how many fingers are on the screen. Call it whenever that changes. After a touch, the device
 // has to settle again, so that the screen doesn't turn between two quick taps.
 pub fn Tracker.set_touches(edit self, count: Size) {
-  claim @touches == count and @orientation == old @orientation
+  claim @touches == count and @orientation() == (old self).orientation()
 
   @touches = count
   if count > 0 { @settling = Settling.new() }
 }
 
+// Says which orientations the current screen allows. If the screen isn't in one of them, it has to
+// turn at once, even while it's flat, shaken or touched. It then takes the way that the device is
+// held if it may, and otherwise the first in the list.
+pub fn Tracker.allow(edit self, orientations: [Orientation]) fails NothingAllowed {
+  claim fails == orientations.is_empty()
+  claim if fails { identical(self, old self) } else { @allowed() == orientations }
+  claim if orientations.has((old self).orientation()) { @orientation() == (old self).orientation() }
+
+  @screen.allow(orientations)
+}
+
 // Forgets the samples so far, so that the next may have any time. Call it if your clock is reset.
 pub fn Tracker.restart(edit self) {
-  claim @orientation == old @orientation and @is_shaking() == (old self).is_shaking()
+  claim @orientation() == (old self).orientation() and @is_shaking() == (old self).is_shaking()
 
   @latest = none
   @settling = Settling.new()
   @shake.interrupt()
 }
+
+pub fn Tracker.orientation(self) -> Orientation {
+  claim @allowed().has(result)
+
+  @screen.orientation
+}
+
+pub fn Tracker.allowed(self) -> [Orientation] { @screen.allowed }
 
 // Whether a shake has been reported, and is still going on.
 pub fn Tracker.is_shaking(self) -> Bool { @shake.is_shaking }

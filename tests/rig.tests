@@ -49,7 +49,7 @@ pub fn Rig.play(edit self, duration: Duration, signal: fn(F64) -> Vector) {
     @now += @period
     noise = vec3(@rng.normal(), @rng.normal(), @rng.normal()) * 0.05
     acceleration = signal((@now - start).float_seconds()) + noise
-    before = @tracker.orientation
+    before = @tracker.orientation()
     update = @tracker.add(Sample { at: @now, acceleration }) catch e { panic("{e}") }
     if update.orientation != before { @turns.push(update.orientation) }
     if update.gesture is some(gesture) { @gestures.push(gesture) }

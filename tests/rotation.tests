@@ -67,9 +67,9 @@ test "it stays put when it's laid down just as it would have turned" {
   var rig = Rig(upright(0.0))
   rig.turn_to(upright(90.0))
   rig.hold(each(0..40) * 20ms)
-  before = rig.tracker.orientation
+  before = rig.tracker.orientation()
   rig.play(2s, _ => face_up.gravity())
-  expect rig.tracker.orientation == before
+  expect rig.tracker.orientation() == before
 }
 
 test "it stays put in a fall" {
@@ -122,5 +122,5 @@ test "five samples a second are enough to turn the screen" {
 
 test "a tracker starts in the orientation that it's given" {
   orientation = each(Orientation.all)
-  expect motion.Tracker.new(orientation).orientation == orientation
+  expect motion.Tracker.new(orientation).orientation() == orientation
 }
