@@ -49,7 +49,7 @@ pub type NothingAllowed = screen.NothingAllowed
 pub type Gesture = shake
 
 // What the interface should show after a sample, and the gesture that the sample completed.
-pub data Update { orientation: Orientation, gesture: Gesture? }
+pub data Update { orientation: Orientation, gesture: Gesture?, suggestion: Orientation? }
 
 // Follows one device.
 pub type Tracker {
@@ -74,6 +74,11 @@ pub fn Tracker.add(edit self, sample: Sample) -> Update fails BadSample {
       or (old @latest is some(latest) and sample.at < latest.at))
   claim if fails { identical(self, old self) } else { result.orientation == @orientation() }
   claim if @touches > 0 or @is_shaking() { @orientation() == (old self).orientation() }
+  claim if @locked_to() is some(choice) {
+    @orientation() == choice or @orientation() == (old self).orientation()
+  }
+
+  claim @locked_to() == (old self).locked_to()
   claim if succeeds {
     (result.gesture == :shake) == (@is_shaking() and not (old self).is_shaking())
   }
@@ -89,7 +94,8 @@ pub fn Tracker.add(edit self, sample: Sample) -> Update fails BadSample {
     @screen.follow(settled)
   }
 
-  Update { orientation: @orientation(), gesture: if began_shaking { :shake } else { none } }
+  gesture: Gesture? = if began_shaking { :shake } else { none }
+  Update { orientation: @orientation(), gesture, suggestion: @suggestion() }
 }
 
 fn Tracker.read(edit self, sample: Sample) -> Reading {
@@ -113,14 +119,39 @@ pub fn Tracker.set_touches(edit self, count: Size) {
 }
 
 // Says which orientations the current screen allows. If the screen isn't in one of them, it has to
-// turn at once, even while it's flat, shaken or touched. It then takes the way that the device is
-// held if it may, and otherwise the first in the list.
+// turn at once, even while it's flat, shaken or touched. It then takes the first of these that's
+// allowed: the orientation that it's locked to, the way the device is held, and the first in the
+// list.
 pub fn Tracker.allow(edit self, orientations: [Orientation]) fails NothingAllowed {
   claim fails == orientations.is_empty()
   claim if fails { identical(self, old self) } else { @allowed() == orientations }
   claim if orientations.has((old self).orientation()) { @orientation() == (old self).orientation() }
 
   @screen.allow(orientations)
+}
+
+// Locks rotation in the current orientation. Turning the device then only makes a suggestion.
+pub fn Tracker.lock(edit self) {
+  claim @locked_to() == some((old self).locked_to() else @orientation())
+  claim @orientation() == (old self).orientation()
+
+  @screen.lock()
+}
+
+pub fn Tracker.unlock(edit self) {
+  claim @locked_to() is none and @orientation() == (old self).orientation()
+
+  @screen.unlock()
+}
+
+// Locks rotation in the suggested orientation, or returns false if there's no suggestion. The
+// screen turns at the next sample at which it's free to, so after the tap that accepted it.
+pub fn Tracker.accept_suggestion(edit self) -> Bool {
+  claim result == ((old self).suggestion() is not none)
+  claim @locked_to() == ((old self).suggestion() else (old self).locked_to())
+  claim @orientation() == (old self).orientation()
+
+  @screen.accept_suggestion()
 }
 
 // Forgets the samples so far, so that the next may have any time. Call it if your clock is reset.
@@ -139,6 +170,19 @@ pub fn Tracker.orientation(self) -> Orientation {
 }
 
 pub fn Tracker.allowed(self) -> [Orientation] { @screen.allowed }
+
+// The orientation that the user chose, or none if rotation isn't locked.
+pub fn Tracker.locked_to(self) -> Orientation? { @screen.locked_to }
+
+// Where the screen would have turned if it weren't locked. It stays on offer through a touch, until
+// the device is laid flat or settles another way.
+pub fn Tracker.suggestion(self) -> Orientation? {
+  claim if result is some(offer) {
+    @locked_to() is not none and @allowed().has(offer) and offer != @orientation()
+  }
+
+  @screen.suggestion()
+}
 
 // Whether a shake has been reported, and is still going on.
 pub fn Tracker.is_shaking(self) -> Bool { @shake.is_shaking }

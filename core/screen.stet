@@ -1,4 +1,5 @@
-// Decides the screen's orientation, from how the device is held and what the screen allows.
+// Decides the screen's orientation, from how the device is held, what the screen allows and the
+// rotation lock.
 
 import ./pose { Orientation }
 
@@ -8,6 +9,9 @@ pub type Screen {
 
   // Where the device last settled, whether or not the screen followed. It's none after lying flat.
   held: Orientation? = none,
+
+  // The user's choice, while rotation is locked. The screen returns to it whenever that's allowed.
+  pub readonly locked_to: Orientation? = none,
 }
   claim @allowed.has(@orientation)
 
@@ -23,20 +27,42 @@ pub fn Screen.new(orientation: Orientation) -> Screen {
 
 // For each sample at which the screen is free to turn.
 pub fn Screen.follow(edit self, settled: Orientation?) {
+  // It turns to the user's choice if it's locked, and otherwise to where the device has settled.
   claim @orientation
-    == if settled is some(target) and @allowed.has(target) { target } else { old @orientation }
+    == if (@locked_to else settled) is some(target) and @allowed.has(target) {
+      target
+    } else {
+      old @orientation
+    }
 
-  target = settled else return
-  @held = target
-  if @allowed.has(target) { @orientation = target }
+  @held = settled else @held
+  @orientation = among(@allowed, @locked_to else settled) else @orientation
 }
 
 pub fn Screen.lay_flat(edit self) { @held = none }
 
 pub fn Screen.allow(edit self, orientations: [Orientation]) fails NothingAllowed {
   first = orientations.first() else fail NothingAllowed {}
-  @orientation = among(orientations, @orientation) else among(orientations, @held) else first
+  @orientation = among(orientations, @orientation)
+    else among(orientations, @locked_to)
+    else among(orientations, @held)
+    else first
   @allowed = copy orientations
+}
+
+pub fn Screen.lock(edit self) { @locked_to = @locked_to else @orientation }
+
+pub fn Screen.unlock(edit self) { @locked_to = none }
+
+pub fn Screen.suggestion(self) -> Orientation? {
+  held = try among(@allowed, @held)
+  if held == try @locked_to or held == @orientation { none } else { held }
+}
+
+pub fn Screen.accept_suggestion(edit self) -> Bool {
+  suggestion = @suggestion() else return false
+  @locked_to = suggestion
+  true
 }
 
 fn among(orientations: [Orientation], wanted: Orientation?) -> Orientation? {

@@ -33,6 +33,7 @@ pub data Rig {
   now: Duration = 0s,
   turns: List<Orientation> = [],
   gestures: List<Gesture> = [],
+  suggestion: Orientation? = none,
 }
 
 // The device has been at rest for two seconds.
@@ -53,6 +54,7 @@ pub fn Rig.play(edit self, duration: Duration, signal: fn(F64) -> Vector) {
     update = @tracker.add(Sample { at: @now, acceleration }) catch e { panic("{e}") }
     if update.orientation != before { @turns.push(update.orientation) }
     if update.gesture is some(gesture) { @gestures.push(gesture) }
+    @suggestion = update.suggestion
   }
 }
 
