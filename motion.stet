@@ -7,6 +7,7 @@ pub module
 
 must not panic
 
+import ./core/flip { Flip }
 import ./core/gravity { Reading }
 import ./core/pose { is_flat, may_be_flat }
 import ./core/screen { Screen }
@@ -46,7 +47,9 @@ BadSample is Shown {
 
 pub type NothingAllowed = screen.NothingAllowed
 
-pub type Gesture = shake
+pub type Gesture =
+  | shake  // It's being shaken back and forth.
+  | flip   // It was turned over, and has come to rest face down.
 
 // What the interface should show after a sample, and the gesture that the sample completed.
 pub data Update { orientation: Orientation, gesture: Gesture?, suggestion: Orientation? }
@@ -58,6 +61,7 @@ pub type Tracker {
   latest: Latest? = none,
   settling: Settling = Settling.new(),
   shake: Shake = Shake.new(),
+  flip: Flip = Flip.new(),
 }
 
 type Latest { at: Duration, reading: Reading }
@@ -87,14 +91,8 @@ pub fn Tracker.add(edit self, sample: Sample) -> Update fails BadSample {
   if @latest is some(latest) and sample.at < latest.at { fail :out_of_order }
 
   reading = @read(sample)
-  settled = if @touches == 0 { @settling.follow(reading) } else { none }
-  began_shaking = @shake.follow(reading.movement(), reading.elapsed)
-  if is_flat(reading.gravity) { @screen.lay_flat() }
-  if @touches == 0 and not may_be_flat(reading) and not @shake.is_agitated() {
-    @screen.follow(settled)
-  }
-
-  gesture: Gesture? = if began_shaking { :shake } else { none }
+  gesture = @recognize(reading)
+  @rotate(reading)
   Update { orientation: @orientation(), gesture, suggestion: @suggestion() }
 }
 
@@ -107,6 +105,19 @@ fn Tracker.read(edit self, sample: Sample) -> Reading {
 
   @latest = Latest { at: sample.at, reading }
   reading
+}
+
+fn Tracker.recognize(edit self, reading: Reading) -> Gesture? {
+  is_shake = @shake.follow(reading.movement(), reading.elapsed)
+  is_flip = @flip.follow(reading, @shake.is_agitated())
+  if is_shake { :shake } else if is_flip { :flip } else { none }
+}
+
+fn Tracker.rotate(edit self, reading: Reading) {
+  if is_flat(reading.gravity) { @screen.lay_flat() }
+  if @touches > 0 { return }
+  settled = @settling.follow(reading)
+  if not may_be_flat(reading) and not @shake.is_agitated() { @screen.follow(settled) }
 }
 
 // Says how many fingers are on the screen. Call it whenever that changes. After a touch, the device
@@ -161,6 +172,7 @@ pub fn Tracker.restart(edit self) {
   @latest = none
   @settling = Settling.new()
   @shake.interrupt()
+  @flip = Flip.new()
 }
 
 pub fn Tracker.orientation(self) -> Orientation {

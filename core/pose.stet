@@ -10,8 +10,9 @@ const tan_20 = 0.364
 const tan_25 = 0.466
 const tan_30 = 0.577
 const cos_20 = 0.94
+const cos_100 = -0.174
 
-// With less than this along the screen, as in a fall, there's no telling which edge is up.
+// With fewer m/s² than this, as in a fall, there's no telling which way is up.
 const weakest_pull = 3.0
 
 // Whether the screen is within 20° of level, facing up or down.
@@ -26,6 +27,15 @@ pub fn may_be_flat(reading: Reading) -> Bool {
   is_flat(reading.gravity)
     or is_flat(reading.acceleration)
     or reading.acceleration.z.abs() >= cos_20 * standard_gravity
+}
+
+pub fn is_face_down(acceleration: Vector) -> Bool {
+  is_flat(acceleration) and acceleration.z <= -weakest_pull
+}
+
+// Whether the screen faces up or sideways, or leans forward by no more than 10°.
+pub fn is_in_view(acceleration: Vector) -> Bool {
+  acceleration.length() >= weakest_pull and acceleration.z >= cos_100 * acceleration.length()
 }
 
 // Whether the device is at least 25° from level. The margin over `is_flat` absorbs a wobble.

@@ -13,6 +13,7 @@ pub type Rate = Int where 25 <= it <= 400
 pub data Attitude { incline: F64, roll: F64 = 0.0 }
 
 pub const face_up = Attitude { incline: 0.0 }
+pub const face_down = Attitude { incline: 180.0 }
 
 pub fn upright(roll: F64) -> Attitude { Attitude { incline: 90.0, roll } }
 

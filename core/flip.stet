@@ -1,0 +1,37 @@
+// Recognizes a flip: the screen was in view, and has just come to rest facing down.
+
+import ./gravity { Reading }
+import ./pose { is_face_down, is_in_view }
+import ./steady { Steady }
+
+// A device that's been face down for longer, as in a bag, isn't flipped by coming to rest.
+const time_allowed = 3s
+
+const rest_time = 300ms
+
+// In m/s². It's loose because people flip a device to silence it, while it's still vibrating.
+const rest_drift = 1.0
+
+// `since_in_view` is none until the screen has been in view, and again after each flip.
+pub type Flip { since_in_view: Duration? = none, rest: Steady = Steady.new() }
+
+pub fn Flip.new() -> Flip { Flip {} }
+
+// Returns true at the one sample where a flip is recognized.
+pub fn Flip.follow(edit self, reading: Reading, is_agitated: Bool) -> Bool {
+  if edit @since_in_view is some(since) { since += reading.elapsed }
+
+  // A hard shake throws gravity about, so it mustn't count as a look at the screen.
+  if is_in_view(reading.gravity) and not is_agitated { @since_in_view = 0s }
+  if not is_face_down(reading.gravity) {
+    @rest = Steady.new()
+    return false
+  }
+
+  @rest.follow(reading.gravity, rest_drift, reading.elapsed)
+  is_at_rest =
+    @rest.duration >= rest_time and is_face_down(reading.acceleration) and not is_agitated
+  is_flip = is_at_rest and @since_in_view is some(since) and since <= time_allowed
+  if is_flip { @since_in_view = none }
+  is_flip
+}

@@ -1,0 +1,70 @@
+import vectors { vec3 }
+import ./rig { Attitude, Rate, Rig, face_down, face_up, upright, wave }
+
+test "turning the device face down is one flip, and doesn't turn the screen" (rate: Rate) {
+  var rig = Rig(Attitude { incline: 0.0, roll: 90.0 }, rate)
+  rig.turn_to(Attitude { incline: 180.0, roll: 90.0 }, each(150ms, 600ms, 2.5s))
+  rig.hold(1.2s)
+  expect rig.gestures == [:flip]
+  rig.hold(10s)
+  expect rig.gestures == [:flip] and rig.turns == []
+}
+
+test "so is putting it face down from the hand, even with a bang" (rate: Rate) {
+  var rig = Rig(each(upright(0.0), Attitude { incline: 45.0 }), rate)
+  rig.turn_to(face_down)
+  rig.push(20ms, _ => vec3(10.0, 0.0, -60.0))
+  rig.hold(2s)
+  expect rig.gestures == [:flip]
+}
+
+test "a device that's vibrating can be flipped" (rate: Rate) {
+  var rig = Rig(face_up, rate)
+  rig.turn_to(face_down)
+  rig.push(2s, seconds => vec3(1.5 * wave(173.0, seconds), 0.0, 0.0))
+  expect rig.gestures == [:flip]
+}
+
+test "it takes another look at the screen to flip again" {
+  var rig = Rig(face_up)
+  for (incline, flips) in [(180.0, 1), (130.0, 1), (180.0, 1), (40.0, 1), (180.0, 2)] {
+    rig.turn_to(Attitude { incline })
+    rig.hold(1.2s)
+    expect rig.gestures.count(gesture => gesture == :flip) == flips
+  }
+}
+
+test "turning it over and straight back isn't a flip" (rate: Rate) {
+  var rig = Rig(face_up, rate)
+  rig.turn_to(face_down)
+  rig.hold(300ms)
+  rig.turn_to(face_up)
+  rig.hold(2s)
+  expect rig.gestures == []
+}
+
+test "lying face down isn't a flip, even when it's bumped or shaken" (rate: Rate) {
+  var rig = Rig(face_down, rate)
+  rig.push(100ms, _ => vec3(0.0, 0.0, 200.0))
+  rig.hold(2s)
+  rig.push(2s, seconds => vec3(0.0, 0.0, 80.0 * wave(3.0, seconds)))
+  rig.hold(2s)
+  expect rig.gestures == [:shake]
+}
+
+test "nor is ending up face down long after the screen was in view" {
+  var rig = Rig(upright(0.0))
+  rig.turn_to(Attitude { incline: 140.0 })
+  rig.hold(5s)
+  rig.turn_to(face_down)
+  rig.hold(2s)
+  expect rig.gestures == []
+}
+
+test "nor is being found face down after a gap" {
+  var rig = Rig(face_up)
+  rig.now += 1h
+  rig.attitude = face_down
+  rig.hold(2s)
+  expect rig.gestures == []
+}
