@@ -9,6 +9,7 @@ must not panic
 
 import ./core/flip { Flip }
 import ./core/gravity { Reading }
+import ./core/lift { Lift }
 import ./core/pose { is_flat, may_be_flat }
 import ./core/screen { Screen }
 import ./core/settling { Settling }
@@ -50,6 +51,7 @@ pub type NothingAllowed = screen.NothingAllowed
 pub type Gesture =
   | shake  // It's being shaken back and forth.
   | flip   // It was turned over, and has come to rest face down.
+  | lift   // It was lying still, and has been raised to be looked at.
 
 // What the interface should show after a sample, and the gesture that the sample completed.
 pub data Update { orientation: Orientation, gesture: Gesture?, suggestion: Orientation? }
@@ -62,6 +64,7 @@ pub type Tracker {
   settling: Settling = Settling.new(),
   shake: Shake = Shake.new(),
   flip: Flip = Flip.new(),
+  lift: Lift = Lift.new(),
 }
 
 type Latest { at: Duration, reading: Reading }
@@ -108,9 +111,16 @@ fn Tracker.read(edit self, sample: Sample) -> Reading {
 }
 
 fn Tracker.recognize(edit self, reading: Reading) -> Gesture? {
+  // No shake is taken for a flip or a lift.
+  claim if @shake.is_agitated() { result is none or result == :shake }
+
   is_shake = @shake.follow(reading.movement(), reading.elapsed)
   is_flip = @flip.follow(reading, @shake.is_agitated())
-  if is_shake { :shake } else if is_flip { :flip } else { none }
+  is_lift = @lift.follow(reading, @shake.is_agitated())
+
+  // No two can come together, so choosing one loses nothing.
+  prove not (is_shake and is_flip) and not (is_shake and is_lift) and not (is_flip and is_lift)
+  if is_shake { :shake } else if is_flip { :flip } else if is_lift { :lift } else { none }
 }
 
 fn Tracker.rotate(edit self, reading: Reading) {
@@ -173,6 +183,7 @@ pub fn Tracker.restart(edit self) {
   @settling = Settling.new()
   @shake.interrupt()
   @flip = Flip.new()
+  @lift = Lift.new()
 }
 
 pub fn Tracker.orientation(self) -> Orientation {

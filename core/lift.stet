@@ -1,0 +1,43 @@
+// Recognizes a lift: the device was lying still, and has just been raised to be looked at.
+
+import ./gravity { Reading }
+import ./pose { is_flat, is_in_view, is_raised, may_be_flat }
+import ./steady { Steady }
+
+// The drift is in m/s². It's less than the gentlest walk, so a device that's carried flat isn't
+// lying still.
+const rest_time = 1s
+const rest_drift = 0.3
+
+const time_allowed = 3s
+
+// The drift is in radians. It's 10°, so a flip that passes through the pose doesn't count.
+const look_time = 300ms
+const look_drift = 0.175
+
+pub type Lift {
+  rest: Steady = Steady.new(),
+  look: Steady = Steady.new(),
+
+  // It's none until the device has lain still, and again after each lift.
+  since_rest: Duration? = none,
+}
+
+pub fn Lift.new() -> Lift { Lift {} }
+
+// Returns true at the one sample where a lift is recognized.
+pub fn Lift.follow(edit self, reading: Reading, is_agitated: Bool) -> Bool {
+  if edit @since_rest is some(since) { since += reading.elapsed }
+  @rest.follow(reading.gravity, rest_drift, reading.elapsed)
+  if is_flat(reading.gravity) and @rest.duration >= rest_time { @since_rest = 0s }
+  if not is_raised(reading.gravity) or not is_in_view(reading.gravity) {
+    @look = Steady.new()
+    return false
+  }
+
+  @look.follow(reading.up(), look_drift, reading.elapsed)
+  is_looked_at = @look.duration >= look_time and not may_be_flat(reading) and not is_agitated
+  is_lift = is_looked_at and @since_rest is some(since) and since <= time_allowed
+  if is_lift { @since_rest = none }
+  is_lift
+}

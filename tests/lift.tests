@@ -1,0 +1,59 @@
+import vectors { vec3 }
+import ./rig { Attitude, Rate, Rig, face_down, face_up, upright, wave }
+
+const reading_pose = Attitude { incline: 50.0 }
+
+test "picking the device up to look at it is one lift" (rate: Rate) {
+  var rig = Rig(each(face_up, face_down), rate)
+  sky = rig.attitude.gravity() / 9.81
+  rig.push(500ms, seconds => sky * 3.0 * wave(2.0, seconds))
+  rig.turn_to(Attitude { incline: each(30.0, 60.0, 90.0) }, each(200ms, 1.5s))
+  rig.hold(1s)
+  expect rig.gestures == [:lift]
+  rig.hold(10s)
+  expect rig.gestures == [:lift]
+}
+
+test "it has to lie still again before the next lift" {
+  var rig = Rig(face_up)
+  for (rest, lifts) in [(0s, 1), (500ms, 1), (2s, 2)] {
+    rig.turn_to(face_up)
+    rig.hold(rest)
+    rig.turn_to(reading_pose)
+    rig.hold(1s)
+    expect rig.gestures == List.filled(lifts, :lift)
+  }
+}
+
+test "a device that was already upright isn't lifted" {
+  var rig = Rig(upright(0.0))
+  rig.turn_to(reading_pose)
+  rig.hold(2s)
+  expect rig.gestures == []
+}
+
+test "a nudge, a braking car or an elevator isn't a lift" (rate: Rate) {
+  (movement, duration) =
+    each((vec3(0.0, 9.0, 0.0), 200ms), (vec3(0.0, 7.0, 0.0), 2.5s), (vec3(0.0, 0.0, 1.5), 2s))
+
+  var rig = Rig(face_up, rate)
+  rig.push(duration, _ => movement)
+  rig.hold(2s)
+  expect rig.gestures == []
+}
+
+test "nor is being found upright after a gap" {
+  var rig = Rig(face_up)
+  rig.now += 1h
+  rig.attitude = reading_pose
+  rig.hold(2s)
+  expect rig.gestures == []
+}
+
+test "nor is turning upright long after it was moved" {
+  var rig = Rig(face_up)
+  rig.push(5s, seconds => vec3(0.0, 0.0, 2.0 * wave(1.0, seconds)))
+  rig.turn_to(reading_pose)
+  rig.hold(2s)
+  expect rig.gestures == []
+}
