@@ -1,0 +1,84 @@
+import motion { Vector }
+import vectors { vec3 }
+import ./rig { Attitude, Rate, Rig, face_down, face_up, upright, wave }
+
+// `bounce` and `heel` are in m/s², and `swing` is how many degrees the device rocks each way.
+data Gait { steps_per_second: F64, bounce: F64, heel: F64, swing: F64 }
+
+const stroll = Gait { steps_per_second: 1.4, bounce: 1.0, heel: 0.5, swing: 2.0 }
+const walk = Gait { steps_per_second: 1.9, bounce: 2.5, heel: 2.0, swing: 4.0 }
+const hurry = Gait { steps_per_second: 2.3, bounce: 3.5, heel: 3.0, swing: 5.0 }
+const in_pocket = Gait { steps_per_second: 1.9, bounce: 5.0, heel: 14.0, swing: 25.0 }
+const jog = Gait { steps_per_second: 2.8, bounce: 9.0, heel: 12.0, swing: 10.0 }
+
+// The body bounces and surges with each step, sways with each pair, and jolts as each heel lands.
+fn Gait.acceleration(self, attitude: Attitude, seconds: F64) -> Vector {
+  step = wave(@steps_per_second, seconds)
+  stride = wave(@steps_per_second / 2.0, seconds)
+  jolt = @heel * max(step, 0.0).powi(24)
+  surge = 0.5 * @bounce * wave(@steps_per_second, seconds + 0.1) - 0.5 * jolt
+
+  up = Attitude { ..attitude, incline: attitude.incline + @swing * stride }.gravity() / 9.81
+  right = vec3(attitude.roll.to_radians().cos(), -attitude.roll.to_radians().sin(), 0.0)
+  up * (9.81 + @bounce * step + jolt) + right * 0.4 * @bounce * stride + up.cross(right) * surge
+}
+
+fn Rig.walk(edit self, gait: Gait, duration: Duration) {
+  attitude = @attitude
+  @play(duration, seconds => gait.acceleration(attitude, seconds))
+}
+
+test "walking is no gesture and no turn, however the device is carried" (rate: Rate) {
+  gait = each(stroll, walk, hurry)
+  attitude = each(face_up, face_down, Attitude { incline: 30.0 }, upright(45.0), upright(90.0))
+  var rig = Rig(attitude, rate)
+  rig.turns.clear()
+  rig.walk(gait, 10s)
+  rig.hold(2s)
+  expect rig.gestures == [] and rig.turns == []
+}
+
+test "nor is a pocket or a jog" (rate: Rate) {
+  var rig = Rig(upright(180.0), rate)
+  rig.walk(each(in_pocket, jog), 20s)
+  rig.hold(2s)
+  expect rig.gestures == [] and rig.turns == [:upside_down]
+}
+
+test "the screen still turns during a walk" (rate: Rate) {
+  var rig = Rig(Attitude { incline: each(35.0, 50.0, 90.0) }, rate)
+  gait = each(stroll, walk, hurry)
+  rig.walk(gait, 2s)
+  rig.attitude.roll = 90.0
+  rig.walk(gait, 1.5s)
+  expect rig.turns == [:landscape_left]
+}
+
+test "shakes still count during a walk" (rate: Rate) {
+  var rig = Rig(Attitude { incline: 50.0 }, rate)
+  gait = each(stroll, walk, hurry)
+  for _ in 0..2 {
+    rig.walk(gait, 2s)
+    rig.play(1s, seconds => {
+      gait.acceleration(Attitude { incline: 50.0 }, seconds)
+        + vec3(22.0 * wave(4.0, seconds), 0.0, 0.0)
+    })
+  }
+
+  expect rig.gestures == [:shake, :shake] and rig.turns == []
+}
+
+test "picking the device up and walking off is a lift" (rate: Rate) {
+  var rig = Rig(face_up, rate)
+  rig.turn_to(Attitude { incline: 50.0 })
+  rig.walk(each(stroll, walk, hurry), 5s)
+  expect rig.gestures == [:lift]
+}
+
+test "raising a device that's being carried flat isn't" (rate: Rate) {
+  var rig = Rig(face_up, rate)
+  rig.walk(each(stroll, walk, hurry), 5s)
+  rig.turn_to(Attitude { incline: 50.0 })
+  rig.hold(2s)
+  expect rig.gestures == []
+}
