@@ -7,13 +7,15 @@ pub module
 
 must not panic
 
+import vectors { vec3 }
 import ./core/flip { Flip }
 import ./core/gravity { Reading }
 import ./core/lift { Lift }
-import ./core/pose { is_flat, may_be_flat }
+import ./core/pose { is_flat, is_weightless, may_be_flat }
 import ./core/screen { Screen }
 import ./core/settling { Settling }
 import ./core/shake { Shake }
+import ./core/tilt
 
 // An acceleration in m/s². With the device upright and facing its user, x points right, y points up
 // and z points at the user. At rest, it's 1 g toward the sky.
@@ -22,6 +24,10 @@ pub type Vector = gravity.Vector
 // portrait, landscape_left, upside_down or landscape_right. Left and right are where the device's
 // top edge points.
 pub type Orientation = pose.Orientation
+
+// Two angles in degrees, as the user sees the screen. `right` grows as its right edge dips, and
+// `forward` as its top edge tips away.
+pub type Tilt = tilt.Tilt
 
 // 1 g, in m/s².
 pub const standard_gravity = gravity.standard_gravity
@@ -48,6 +54,12 @@ BadSample is Shown {
 
 pub type NothingAllowed = screen.NothingAllowed
 
+pub data BadNeutral {}
+
+BadNeutral is Shown {
+  fn text(self) -> Text { "the neutral pose isn't a reading of gravity in m/s²" }
+}
+
 pub type Gesture =
   | shake  // It's being shaken back and forth.
   | flip   // It was turned over, and has come to rest face down.
@@ -60,6 +72,7 @@ pub data Update { orientation: Orientation, gesture: Gesture?, suggestion: Orien
 pub type Tracker {
   screen: Screen,
   touches: Size = 0,
+  neutral: Vector = vec3(0.0, 0.0, 1.0),  // A unit vector.
   latest: Latest? = none,
   settling: Settling = Settling.new(),
   shake: Shake = Shake.new(),
@@ -175,6 +188,15 @@ pub fn Tracker.accept_suggestion(edit self) -> Bool {
   @screen.accept_suggestion()
 }
 
+// Chooses the pose that has no tilt, by what `gravity()` returns in it. Until then, it's face up.
+pub fn Tracker.set_neutral(edit self, pose_gravity: Vector) fails BadNeutral {
+  claim if fails { identical(self, old self) }
+  claim @orientation() == (old self).orientation()
+
+  if not is_in_range(pose_gravity) or is_weightless(pose_gravity) { fail BadNeutral {} }
+  @neutral = pose_gravity / pose_gravity.length()
+}
+
 // Forgets the samples so far, so that the next may have any time. Call it if your clock is reset.
 pub fn Tracker.restart(edit self) {
   claim @orientation() == (old self).orientation() and @is_shaking() == (old self).is_shaking()
@@ -209,6 +231,13 @@ pub fn Tracker.suggestion(self) -> Orientation? {
 
 // Whether a shake has been reported, and is still going on.
 pub fn Tracker.is_shaking(self) -> Bool { @shake.is_shaking }
+
+// How far the device is from its neutral pose, or none before the first sample and in a fall.
+pub fn Tracker.tilt(self) -> Tilt? {
+  reading = (try @latest).reading
+  if is_weightless(reading.gravity) { return none }
+  tilt.measure(@neutral, reading.up(), @orientation())
+}
 
 // The part of the latest sample that's gravity, or none before the first sample.
 pub fn Tracker.gravity(self) -> Vector? { @latest?.reading.gravity }

@@ -35,8 +35,10 @@ pub fn is_face_down(acceleration: Vector) -> Bool {
 
 // Whether the screen faces up or sideways, or leans forward by no more than 10°.
 pub fn is_in_view(acceleration: Vector) -> Bool {
-  acceleration.length() >= weakest_pull and acceleration.z >= cos_100 * acceleration.length()
+  not is_weightless(acceleration) and acceleration.z >= cos_100 * acceleration.length()
 }
+
+pub fn is_weightless(acceleration: Vector) -> Bool { acceleration.length() < weakest_pull }
 
 // Whether the device is at least 25° from level. The margin over `is_flat` absorbs a wobble.
 pub fn is_raised(acceleration: Vector) -> Bool {

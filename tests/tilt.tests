@@ -1,0 +1,79 @@
+import motion { BadNeutral, Sample, Tracker, Vector }
+import vectors { vec3 }
+import ./rig { Attitude, Rig, face_down, face_up, upright }
+
+type Degrees = Int where -180 <= it <= 180
+
+// A tracker's first sample is all gravity, so this has no noise and no lag.
+fn tracker_in(gravity: Vector, orientation: motion.Orientation = :portrait) -> Tracker {
+  var tracker = Tracker.new(orientation)
+  _ = tracker.add(Sample { at: 0s, acceleration: gravity })
+  tracker
+}
+
+fn has_tilt(tracker: Tracker, right: F64, forward: F64, tolerance: F64 = 0.01) -> Bool {
+  tilt = tracker.tilt() else return false
+  (tilt.right - right).hypot(tilt.forward - forward) <= tolerance
+}
+
+test "at first, tilt is from face up" {
+  expect has_tilt(tracker_in(face_up.gravity()), 0.0, 0.0)
+  expect has_tilt(tracker_in(Attitude { incline: 30.0 }.gravity()), 0.0, -30.0)
+  expect has_tilt(tracker_in(Attitude { incline: 30.0, roll: -90.0 }.gravity()), 30.0, 0.0)
+}
+
+test "right and forward are as the user sees them, in every orientation" {
+  orientation = each(motion.Orientation.all)
+  roll = 90.0 * F64(Int(orientation))
+  (attitude, right, forward) = each(
+    (upright(roll - 20.0), 20.0, 0.0),
+    (Attitude { incline: 65.0, roll }, 0.0, 25.0),
+    (Attitude { incline: 130.0, roll }, 0.0, -40.0),
+  )
+
+  var tracker = tracker_in(attitude.gravity(), orientation)
+  tracker.set_neutral(upright(roll).gravity())
+  expect has_tilt(tracker, right, forward)
+}
+
+test "tilt works lying on your back or your side" {
+  var overhead = tracker_in(Attitude { incline: 160.0 }.gravity())
+  overhead.set_neutral(face_down.gravity())
+  expect has_tilt(overhead, 0.0, 20.0)
+
+  var sideways = tracker_in(Attitude { incline: 70.0, roll: 90.0 }.gravity())
+  sideways.set_neutral(upright(90.0).gravity())
+  expect has_tilt(sideways, 20.0, 0.0)
+}
+
+test "the size of a tilt is the angle between the poses" (angles: [Degrees; 4]) {
+  neutral = Attitude { incline: F64(angles[0]), roll: F64(angles[1]) }.gravity()
+  now = Attitude { incline: F64(angles[2]), roll: F64(angles[3]) }.gravity()
+  for gravity in [now, neutral, -neutral] {
+    var tracker = tracker_in(gravity, each(motion.Orientation.all))
+    tracker.set_neutral(neutral)
+    tilt = tracker.tilt() else panic("there's gravity")
+    cosine = tilt.right.hypot(tilt.forward).to_radians().cos()
+    expect cosine.is_near(gravity.dot(neutral) / (9.81 * 9.81), 1e-9)
+  }
+}
+
+test "the way it's held now can be the neutral pose" {
+  var rig = Rig(Attitude { incline: 40.0 })
+  rig.tracker.set_neutral(rig.tracker.gravity() else panic("it has had samples"))
+  expect has_tilt(rig.tracker, 0.0, 0.0)
+  rig.turn_to(Attitude { incline: 25.0 })
+  rig.hold(1s)
+  expect has_tilt(rig.tracker, 0.0, 15.0, 0.5)
+}
+
+test "there's no tilt without gravity" {
+  expect Tracker.new().tilt() is none
+  expect tracker_in(vec3(0.0, 0.0, 0.0)).tilt() is none
+}
+
+test "a neutral pose that isn't gravity is refused" {
+  var tracker = tracker_in(face_up.gravity())
+  expect tracker.set_neutral(vec3(each(0.0, 1.0, 1e300, F64.nan()), 0.0, 0.0)) fails BadNeutral {}
+  expect has_tilt(tracker, 0.0, 0.0)
+}
