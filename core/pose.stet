@@ -6,9 +6,9 @@ import ./gravity { Reading, Vector, standard_gravity }
 // their right.
 pub type Orientation = portrait | landscape_left | upside_down | landscape_right
 
-const tan_20 = 0.364
-const tan_25 = 0.466
-const tan_30 = 0.577
+const tan_20_squared = 0.1325
+const tan_25_squared = 0.2174
+const tan_30 = 0.5773
 const cos_20 = 0.94
 const cos_100 = -0.174
 
@@ -17,7 +17,7 @@ const weakest_pull = 3.0
 
 // Whether the screen is within 20° of level, facing up or down.
 pub fn is_flat(acceleration: Vector) -> Bool {
-  along_screen(acceleration) <= tan_20 * acceleration.z.abs()
+  along_screen_squared(acceleration) <= tan_20_squared * squared(acceleration.z)
 }
 
 // Whether the device is flat, or might be. Gravity lags when it's laid down, so the sample counts
@@ -42,7 +42,8 @@ pub fn is_weightless(acceleration: Vector) -> Bool { acceleration.length() < wea
 
 // Whether the device is at least 25° from level. The margin over `is_flat` absorbs a wobble.
 pub fn is_raised(acceleration: Vector) -> Bool {
-  along_screen(acceleration) >= max(weakest_pull, tan_25 * acceleration.z.abs())
+  along_screen_squared(acceleration)
+    >= max(squared(weakest_pull), tan_25_squared * squared(acceleration.z))
 }
 
 // The orientation that a raised device is within 30° of. That leaves a band 30° wide around each
@@ -51,17 +52,15 @@ pub fn clear_orientation(acceleration: Vector) -> Orientation? {
   x = acceleration.x
   y = acceleration.y
   if not is_raised(acceleration) { return none }
-  if x.abs() <= tan_30 * y.abs() {
-    return if y > 0.0 { :portrait } else { :upside_down }
-  }
-
-  if y.abs() <= tan_30 * x.abs() {
-    return if x > 0.0 { :landscape_left } else { :landscape_right }
-  }
-
+  if x.abs() <= tan_30 * y { return :portrait }
+  if y.abs() <= tan_30 * x { return :landscape_left }
+  if x.abs() <= tan_30 * -y { return :upside_down }
+  if y.abs() <= tan_30 * -x { return :landscape_right }
   none
 }
 
-fn along_screen(acceleration: Vector) -> F64 {
-  (acceleration.x * acceleration.x + acceleration.y * acceleration.y).sqrt()
+fn along_screen_squared(acceleration: Vector) -> F64 {
+  squared(acceleration.x) + squared(acceleration.y)
 }
+
+fn squared(number: F64) -> F64 { number * number }

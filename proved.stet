@@ -1,0 +1,51 @@
+// This file is only here for its proofs, and the package's users can't import it. Each function
+// makes the calls that a user would, and claims a rule from NOTES.md. The limits are written out
+// again on purpose, so that a slip in the code's constants breaks a proof.
+
+import ./motion { Orientation, Sample, Tracker, Vector }
+
+// Whether a sample turned the screen.
+fn turns(edit tracker: Tracker, sample: Sample) -> Bool {
+  before = tracker.orientation()
+  _ = tracker.add(sample) catch _ { return false }
+  tracker.orientation() != before
+}
+
+pub fn stays_put_when_flat(edit tracker: Tracker, sample: Sample) -> Bool {
+  claim if is_nearly_flat(sample.acceleration) { not result }
+  claim if tracker.gravity() is some(gravity) and is_nearly_flat(gravity) { not result }
+
+  turns(edit tracker, sample)
+}
+
+pub fn stays_put_when_moved_hard(edit tracker: Tracker, sample: Sample) -> Bool {
+  claim if is_moving(tracker, 8.0) { not result }
+
+  turns(edit tracker, sample)
+}
+
+// A sample within 15° of a boundary is outside every orientation, so a wobble there does nothing.
+pub fn only_turns_well_past_a_boundary(edit tracker: Tracker, sample: Sample) -> Bool {
+  claim if result and tracker.locked_to() is none {
+    is_held_in(tracker.orientation(), sample.acceleration)
+  }
+
+  turns(edit tracker, sample)
+}
+
+// 0.1325 is the square of tan 20°.
+spec fn is_nearly_flat(a: Vector) -> Bool { a.x * a.x + a.y * a.y <= 0.1325 * (a.z * a.z) }
+
+// Whether the screen's top is within 30° of the highest direction on it. 0.5773 is tan 30°.
+spec fn is_held_in(orientation: Orientation, a: Vector) -> Bool {
+  match orientation {
+    :portrait => a.x.abs() <= 0.5773 * a.y
+    :landscape_left => a.y.abs() <= 0.5773 * a.x
+    :upside_down => a.x.abs() <= 0.5773 * -a.y
+    :landscape_right => a.y.abs() <= 0.5773 * -a.x
+  }
+}
+
+fn is_moving(tracker: Tracker, strength: F64) -> Bool {
+  tracker.movement() is some(movement) and movement.length() >= strength
+}
