@@ -251,3 +251,7 @@ fn is_in_range(acceleration: Vector) -> Bool {
     and acceleration.y.abs() <= max_acceleration
     and acceleration.z.abs() <= max_acceleration
 }
+
+// For the proofs in proved.stet.
+internal spec fn Tracker.latest_time(self) -> Duration? { @latest?.at }
+internal spec fn Tracker.shake_state(self) -> Shake { @shake }

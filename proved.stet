@@ -33,6 +33,69 @@ pub fn only_turns_well_past_a_boundary(edit tracker: Tracker, sample: Sample) ->
   turns(edit tracker, sample)
 }
 
+// Counts the shakes that are reported until half a second passes with no movement of 8 m/s².
+pub fn reports_one_shake_once(edit tracker: Tracker, samples: [Sample]) -> Int {
+  claim result <= 1
+
+  var shakes = 0, last_moved = 0s
+  for sample in samples {
+    invariant shakes == 0
+      or (shakes == 1
+        and tracker.is_shaking()
+        and tracker.latest_time() is some(now)
+        and last_moved <= now
+        and tracker.shake_state().calm_for <= now - last_moved)
+
+    update = tracker.add(sample) catch _ { continue }
+    if is_moving(tracker, 8.0) { last_moved = sample.at }
+    if shakes > 0 and sample.at - last_moved >= 500ms { break }
+    if update.gesture == :shake { shakes += 1 }
+  }
+
+  shakes
+}
+
+// A burst is movements of 12 m/s² or more, with at most 350 ms between them. This returns false if
+// a shake is ever reported other than at such a movement, 400 ms or more into its burst.
+pub fn ignores_a_bump(samples: [Sample]) -> Bool {
+  claim result
+
+  var tracker = Tracker.new(), burst: Burst? = none
+  for sample in samples {
+    invariant if tracker.shake_state().run is some(run) {
+      burst is some(hits)
+        and tracker.latest_time() is some(now)
+        and not tracker.is_shaking()
+        and hits.first <= hits.last <= now
+        and run.duration <= now - hits.first
+        and now - hits.last <= run.since_stroke <= 350ms
+    }
+
+    invariant if burst is some(hits) {
+      tracker.latest_time() is some(now) and hits.first <= hits.last <= now
+    }
+
+    update = tracker.add(sample) catch _ { continue }
+    var lasted = 0s
+    if is_moving(tracker, 12.0) {
+      first = if burst is some(hits) and sample.at - hits.last <= 350ms {
+        hits.first
+      } else {
+        sample.at
+      }
+
+      burst = Burst { first, last: sample.at }
+      lasted = sample.at - first
+    }
+
+    if update.gesture == :shake and lasted < 400ms { return false }
+  }
+
+  true
+}
+
+data Burst { first: Duration, last: Duration }
+
 // 0.1325 is the square of tan 20°.
 spec fn is_nearly_flat(a: Vector) -> Bool { a.x * a.x + a.y * a.y <= 0.1325 * (a.z * a.z) }
 

@@ -27,12 +27,12 @@ const peak_memory = 1s
 pub type Shake {
   // Whether a shake has been reported, and hasn't ended.
   pub readonly is_shaking: Bool = false,
-  calm_for: Duration = 0s,
-  run: Run? = none,
+  pub readonly calm_for: Duration = 0s,
+  pub readonly run: Run? = none,
 }
 
 // Strokes that may become a shake. `direction` is the latest one's, as a unit vector.
-type Run {
+pub data Run {
   direction: Vector,
   peak: F64,
   strokes: StrokeCount = 1,
@@ -40,7 +40,7 @@ type Run {
   since_stroke: Duration = 0s,
 }
 
-type StrokeCount = Int where 1 <= it <= strokes_needed
+pub type StrokeCount = Int where 1 <= it <= strokes_needed
 
 pub fn Shake.new() -> Shake { Shake {} }
 
