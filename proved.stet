@@ -24,7 +24,7 @@ pub fn stays_put_when_moved_hard(edit tracker: Tracker, sample: Sample) -> Bool 
   turns(edit tracker, sample)
 }
 
-// A sample within 15° of a boundary is outside every orientation, so a wobble there does nothing.
+// A sample within 22.5° of a boundary is outside every orientation, so a wobble there does nothing.
 pub fn only_turns_well_past_a_boundary(edit tracker: Tracker, sample: Sample) -> Bool {
   claim if result and tracker.locked_to() is none {
     is_held_in(tracker.orientation(), sample.acceleration)
@@ -99,13 +99,13 @@ data Burst { first: Duration, last: Duration }
 // 0.1325 is the square of tan 20°.
 spec fn is_nearly_flat(a: Vector) -> Bool { a.x * a.x + a.y * a.y <= 0.1325 * (a.z * a.z) }
 
-// Whether the screen's top is within 30° of the highest direction on it. 0.5773 is tan 30°.
+// Whether the screen's top is within 22.5° of the highest direction on it. 0.4142 is tan 22.5°.
 spec fn is_held_in(orientation: Orientation, a: Vector) -> Bool {
   match orientation {
-    :portrait => a.x.abs() <= 0.5773 * a.y
-    :landscape_left => a.y.abs() <= 0.5773 * a.x
-    :upside_down => a.x.abs() <= 0.5773 * -a.y
-    :landscape_right => a.y.abs() <= 0.5773 * -a.x
+    :portrait => a.x.abs() <= 0.4142 * a.y
+    :landscape_left => a.y.abs() <= 0.4142 * a.x
+    :upside_down => a.x.abs() <= 0.4142 * -a.y
+    :landscape_right => a.y.abs() <= 0.4142 * -a.x
   }
 }
 

@@ -8,7 +8,7 @@ pub type Orientation = portrait | landscape_left | upside_down | landscape_right
 
 const tan_20_squared = 0.1325
 const tan_25_squared = 0.2174
-const tan_30 = 0.5773
+const tan_22_5 = 0.4142
 const cos_20 = 0.94
 const cos_100 = -0.174
 
@@ -46,16 +46,16 @@ pub fn is_raised(acceleration: Vector) -> Bool {
     >= max(squared(weakest_pull), tan_25_squared * squared(acceleration.z))
 }
 
-// The orientation that a raised device is within 30° of. That leaves a band 30° wide around each
+// The orientation that a raised device is within 22.5° of. That leaves a band 45° wide around each
 // boundary, in which it has none.
 pub fn clear_orientation(acceleration: Vector) -> Orientation? {
   x = acceleration.x
   y = acceleration.y
   if not is_raised(acceleration) { return none }
-  if x.abs() <= tan_30 * y { return :portrait }
-  if y.abs() <= tan_30 * x { return :landscape_left }
-  if x.abs() <= tan_30 * -y { return :upside_down }
-  if y.abs() <= tan_30 * -x { return :landscape_right }
+  if x.abs() <= tan_22_5 * y { return :portrait }
+  if y.abs() <= tan_22_5 * x { return :landscape_left }
+  if x.abs() <= tan_22_5 * -y { return :upside_down }
+  if y.abs() <= tan_22_5 * -x { return :landscape_right }
   none
 }
 

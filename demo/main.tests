@@ -16,7 +16,7 @@ test "the demo tells its story" {
     You shake it.
        7.94 s  gesture: shake
     You lock rotation, and turn it upright.
-       9.72 s  suggest: portrait
+       9.90 s  suggest: portrait
     You accept the suggestion.
       10.50 s  screen: portrait
     You make this the neutral pose, and dip the right edge.

@@ -13,9 +13,9 @@ test "the screen follows the device all the way round" (rate: Rate) {
   expect rig.turns == [:landscape_left, :upside_down, :landscape_right, :portrait]
 }
 
-test "it turns within 30° of the new orientation, and no sooner" (rate: Rate) {
-  expect Rig(upright(57.0), rate).turns == []
-  expect Rig(upright(63.0), rate).turns == [:landscape_left]
+test "it turns within 22.5° of the new orientation, and no sooner" (rate: Rate) {
+  expect Rig(upright(65.0), rate).turns == []
+  expect Rig(upright(70.0), rate).turns == [:landscape_left]
 }
 
 test "a brief turn is ignored" (rate: Rate) {
@@ -36,7 +36,7 @@ test "an orientation that's only passed through is skipped" (rate: Rate) {
 
 test "wobbling around a boundary leaves the screen as it was" (rate: Rate) {
   start = each(0.0, 90.0)
-  (degrees, hertz) = each((13.0, 0.1), (18.0, 0.5), (25.0, 1.0), (40.0, 2.0))
+  (degrees, hertz) = each((21.0, 0.1), (25.0, 0.5), (35.0, 1.0), (45.0, 2.0))
   var rig = Rig(upright(start), rate)
   rig.turns.clear()
   rig.turn_to(upright(45.0))
