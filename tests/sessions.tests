@@ -1,0 +1,88 @@
+// Mixes every call with rough handling, and checks the rules from outside.
+
+import motion { Orientation, Sample, Tracker }
+import vectors { vec3 }
+import ./rig { Attitude, Rate, Rig, face_up, upright }
+
+type Eighths = Int where 0 <= it <= 7
+
+type Step =
+  | turn(incline: Eighths, roll: Eighths)
+  | hold
+  | shake
+  | bump(Eighths)
+  | gap
+  | touch(Bool)
+  | allow(Orientation, Orientation)
+  | lock
+  | unlock
+  | accept
+
+type Steps = List<Step> where it.size <= 30
+
+fn Rig.perform(edit self, step: Step) {
+  match step {
+    :turn(incline, roll) =>
+      @turn_to(Attitude { incline: 30.0 * F64(incline), roll: 45.0 * F64(roll) })
+    :hold => @hold(1s)
+    :shake => {
+      @shake(1.5s)
+      @hold(1s)
+    }
+    :bump(size) => {
+      @push(40ms, _ => vec3(0.0, 0.0, 40.0 * F64(size)))
+      @hold(500ms)
+    }
+    :gap => @now += 5s
+    :touch(is_down) => @tracker.set_touches(if is_down { 1 } else { 0 })
+    :allow(first, second) => @tracker.allow([first, second])
+    :lock => @tracker.lock()
+    :unlock => @tracker.unlock()
+    :accept => _ = @tracker.accept_suggestion()
+  }
+}
+
+test "whatever came before, each shake counts and the screen still turns" (
+  steps: Steps,
+  rate: Rate,
+) {
+  var rig = Rig(face_up, rate), is_touched = false
+  for step in steps {
+    turns = rig.turns.size
+    rig.perform(step)
+    if step is :touch(is_down) { is_touched = is_down }
+    if is_touched { expect rig.turns.size == turns }
+  }
+
+  expect rig.gestures.count(gesture => gesture == :shake) == steps.count(step => step is :shake)
+
+  rig.tracker.set_touches(0)
+  rig.tracker.unlock()
+  rig.tracker.allow(Orientation.all)
+  for (roll, orientation) in [(90.0, Orientation.landscape_left), (0.0, :portrait)] {
+    rig.turn_to(upright(roll))
+    rig.hold(1.2s)
+    expect rig.tracker.orientation() == orientation
+  }
+}
+
+test "no sample spoils the numbers" (samples: List<(Duration, F64, F64, F64)>) {
+  var tracker = Tracker.new()
+  for (at, x, y, z) in samples {
+    _ = tracker.add(Sample { at, acceleration: vec3(x, y, z) }) catch _ { continue }
+    expect tracker.gravity() is some(gravity) and gravity.length() < 12.0
+    if tracker.tilt() is some(tilt) { expect tilt.right.hypot(tilt.forward) <= 180.001 }
+  }
+}
+
+test "nor do the extremes of time and acceleration" {
+  var tracker = Tracker.new()
+  extreme = each(motion.max_acceleration, 1e-320, 0.0)
+  for at in [Duration.from_ms(Int.min_value()), 0s, 1us, 500ms, Duration.from_ms(Int.max_value())] {
+    for sign in [1.0, -1.0] {
+      update = tracker.add(Sample { at, acceleration: vec3(extreme, extreme, extreme) * sign })
+      expect update.gesture is none and update.orientation == :portrait
+      expect tracker.gravity() is some(gravity) and gravity.length() < 12.0
+    }
+  }
+}
