@@ -20,13 +20,16 @@ pub fn is_flat(acceleration: Vector) -> Bool {
   along_screen_squared(acceleration) <= tan_20_squared * squared(acceleration.z)
 }
 
-// Whether the device is flat, or might be. Gravity lags when it's laid down, so the sample counts
-// too. And a flat device that's slid along a table or braked in a car seems to tilt, but the whole
-// of gravity still goes through its screen.
+// Whether the device is flat, or might be. Gravity lags when it's laid down, and the sample jumps
+// about when it vibrates, so either one is enough.
 pub fn may_be_flat(reading: Reading) -> Bool {
-  is_flat(reading.gravity)
-    or is_flat(reading.acceleration)
-    or reading.acceleration.z.abs() >= cos_20 * standard_gravity
+  suggests_flat(reading.gravity) or suggests_flat(reading.acceleration)
+}
+
+// A flat device that's slid along a table or braked in a car seems to tilt, but the whole of
+// gravity still goes through its screen.
+fn suggests_flat(acceleration: Vector) -> Bool {
+  is_flat(acceleration) or acceleration.z.abs() >= cos_20 * standard_gravity
 }
 
 pub fn is_face_down(acceleration: Vector) -> Bool {

@@ -63,6 +63,13 @@ test "it stays put when it lies in a braking car" (rate: Rate) {
   expect rig.turns == []
 }
 
+test "even on a rough road" (rate: Rate) {
+  var rig = Rig(face_up, rate)
+  rig.push(2.5s, seconds => vec3(6.0, 0.0, 1.5 * wave(11.0, seconds)))
+  rig.hold(2s)
+  expect rig.turns == [] and rig.gestures == []
+}
+
 test "it stays put when it's laid down just as it would have turned" {
   var rig = Rig(upright(0.0))
   rig.turn_to(upright(90.0))
