@@ -79,6 +79,13 @@ pub type Tracker {
   flip: Flip = Flip.new(),
   lift: Lift = Lift.new(),
 }
+  // Only these calls turn the screen, or change what the caller has said.
+  claim every pub method except [add, allow] { @orientation() == (old self).orientation() }
+  claim every pub method except [set_touches] { @touches == old @touches }
+  claim every pub method except [allow] { @allowed() == (old self).allowed() }
+  claim every pub method except [lock, unlock, accept_suggestion] {
+    @locked_to() == (old self).locked_to()
+  }
 
 type Latest { at: Duration, reading: Reading }
 
@@ -92,13 +99,17 @@ pub fn Tracker.add(edit self, sample: Sample) -> Update fails BadSample {
   claim fails
     == (not is_in_range(sample.acceleration)
       or (old @latest is some(latest) and sample.at < latest.at))
-  claim if fails { identical(self, old self) } else { result.orientation == @orientation() }
+  claim if fails {
+    identical(self, old self)
+  } else {
+    result.orientation == @orientation() and result.suggestion == @suggestion()
+  }
+
   claim if @touches > 0 or @is_shaking() { @orientation() == (old self).orientation() }
   claim if @locked_to() is some(choice) {
     @orientation() == choice or @orientation() == (old self).orientation()
   }
 
-  claim @locked_to() == (old self).locked_to()
   claim if succeeds {
     (result.gesture == :shake) == (@is_shaking() and not (old self).is_shaking())
   }
@@ -146,7 +157,7 @@ fn Tracker.rotate(edit self, reading: Reading) {
 // Says how many fingers are on the screen. Call it whenever that changes. After a touch, the device
 // has to settle again, so that the screen doesn't turn between two quick taps.
 pub fn Tracker.set_touches(edit self, count: Size) {
-  claim @touches == count and @orientation() == (old self).orientation()
+  claim @touches == count
 
   @touches = count
   if count > 0 { @settling = Settling.new() }
@@ -167,13 +178,12 @@ pub fn Tracker.allow(edit self, orientations: [Orientation]) fails NothingAllowe
 // Locks rotation in the current orientation. Turning the device then only makes a suggestion.
 pub fn Tracker.lock(edit self) {
   claim @locked_to() == some((old self).locked_to() else @orientation())
-  claim @orientation() == (old self).orientation()
 
   @screen.lock()
 }
 
 pub fn Tracker.unlock(edit self) {
-  claim @locked_to() is none and @orientation() == (old self).orientation()
+  claim @locked_to() is none
 
   @screen.unlock()
 }
@@ -183,7 +193,6 @@ pub fn Tracker.unlock(edit self) {
 pub fn Tracker.accept_suggestion(edit self) -> Bool {
   claim result == ((old self).suggestion() is not none)
   claim @locked_to() == ((old self).suggestion() else (old self).locked_to())
-  claim @orientation() == (old self).orientation()
 
   @screen.accept_suggestion()
 }
@@ -191,7 +200,6 @@ pub fn Tracker.accept_suggestion(edit self) -> Bool {
 // Chooses the pose that has no tilt, by what `gravity()` returns in it. Until then, it's face up.
 pub fn Tracker.set_neutral(edit self, pose_gravity: Vector) fails BadNeutral {
   claim if fails { identical(self, old self) }
-  claim @orientation() == (old self).orientation()
 
   if not is_in_range(pose_gravity) or is_weightless(pose_gravity) { fail BadNeutral {} }
   @neutral = pose_gravity / pose_gravity.length()
@@ -199,7 +207,7 @@ pub fn Tracker.set_neutral(edit self, pose_gravity: Vector) fails BadNeutral {
 
 // Forgets the samples so far, so that the next may have any time. Call it if your clock is reset.
 pub fn Tracker.restart(edit self) {
-  claim @orientation() == (old self).orientation() and @is_shaking() == (old self).is_shaking()
+  claim @is_shaking() == (old self).is_shaking()
 
   @latest = none
   @settling = Settling.new()
