@@ -12,3 +12,16 @@
 5. One continuous shake is reported once.
 6. A single bump is never a shake.
 7. Ordinary walking isn't a shake, a flip, a lift or a turn.
+
+## Other rules
+- "Nearly flat" is within 20° of level, face up or down. It's also whenever about 1 g goes through the screen, so that a flat device that's pushed sideways doesn't seem tilted.
+- "Being shaken" begins at the first movement of 8 m/s², before a shake is recognized, and lasts 0.35 s past the latest. Flips and lifts wait for that too.
+- So a hard run holds the screen still, and a shake that runs straight into one doesn't end until the run does.
+- Reversals less than 40 ms apart are a rattle, and ones more than 350 ms apart are separate moves. Neither is a shake, and nor is ringing that quickly dies away.
+- Touches have no timestamps, and count in the order of the calls. They hold the screen, but don't stop gestures.
+- Samples may share a timestamp. After a gap of more than half a second, a turn, flip or lift that was under way is forgotten. A shake carries on until the device is seen to be calm.
+- When `allow` has to turn the screen, it takes the first of these that's allowed: the locked orientation, the way the device is held, and the first in the list.
+- A locked screen goes back to the user's choice once that's allowed again.
+- A suggestion stays through a touch. It's withdrawn when the device is laid flat or settles another way.
+- After a flip, the screen has to be in view again before the next. After a lift, the device has to lie still again.
+- The neutral pose belongs to the device, and doesn't move when the screen turns. Tilt follows gravity, so it lags by about 0.2 s, and there's none in a fall.
