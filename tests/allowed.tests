@@ -51,3 +51,16 @@ test "a screen has to allow something" {
   expect rig.tracker.allow([]) fails NothingAllowed {}
   expect rig.tracker.allowed() == Orientation.all
 }
+
+test "a screen that has to turn prefers the lock, then the way it's held, then the first listed" {
+  var rig = Rig(upright(90.0))
+  rig.tracker.lock()
+  rig.tracker.allow([:portrait])
+  rig.turn_to(upright(-90.0))
+  rig.hold(1s)
+
+  choices: List<Orientation> = [:upside_down, :landscape_right, :landscape_left]
+  count = each(1..=3)
+  rig.tracker.allow(choices[..count])
+  expect rig.tracker.orientation() == choices[count - 1]
+}

@@ -68,3 +68,39 @@ test "nor is being found face down after a gap" {
   rig.hold(2s)
   expect rig.gestures == []
 }
+
+test "a flip has 3 s from when the screen was last in view" (rate: Rate) {
+  // Turning and coming to rest take about a second more.
+  (pause, flips) = each((1.8s, 1), (2.3s, 0))
+  var rig = Rig(upright(0.0), rate)
+  rig.turn_to(Attitude { incline: 140.0 }, 200ms)
+  rig.hold(pause)
+  rig.turn_to(face_down, 200ms)
+  rig.hold(2s)
+  expect rig.gestures == List.filled(flips, :flip)
+}
+
+test "a flip isn't reported once the device has been picked up again" {
+  var rig = Rig(face_up)
+  rig.turn_to(face_down)
+  rig.hold(each(0..50) * 20ms)
+  before = rig.gestures
+  rig.play(2s, _ => Attitude { incline: 150.0 }.gravity())
+  expect rig.gestures == before
+}
+
+test "face down is within 20° of level" (rate: Rate) {
+  (incline, flips) = each((158.0, 0), (162.0, 1))
+  var rig = Rig(face_up, rate)
+  rig.turn_to(Attitude { incline, roll: each(0.0, 90.0) })
+  rig.hold(2s)
+  expect rig.gestures == List.filled(flips, :flip)
+}
+
+test "a screen is in view until it leans forward by 10°" (rate: Rate) {
+  (incline, flips) = each((98.0, 1), (102.0, 0))
+  var rig = Rig(Attitude { incline }, rate)
+  rig.turn_to(face_down)
+  rig.hold(2s)
+  expect rig.gestures == List.filled(flips, :flip)
+}

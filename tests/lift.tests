@@ -57,3 +57,40 @@ test "nor is turning upright long after it was moved" {
   rig.hold(2s)
   expect rig.gestures == []
 }
+
+test "a lift raises the device by 25° or more, and leaves its screen in view" (rate: Rate) {
+  (incline, lifts) = each((23.0, 0), (27.0, 1), (98.0, 1), (102.0, 0), (140.0, 0))
+  var rig = Rig(face_up, rate)
+  rig.turn_to(Attitude { incline })
+  rig.hold(3s)
+  expect rig.gestures == List.filled(lifts, :lift)
+}
+
+test "a lift begins within 20° of level" (rate: Rate) {
+  (incline, lifts) = each((18.0, 1), (22.0, 0), (158.0, 0), (162.0, 1))
+  var rig = Rig(Attitude { incline }, rate)
+  rig.turn_to(reading_pose)
+  rig.hold(2s)
+  expect rig.gestures == List.filled(lifts, :lift)
+}
+
+test "a lift begins with a second of lying still" (rate: Rate) {
+  (rest, lifts) = each((800ms, 0), (1.1s, 1))
+  var rig = Rig(face_up, rate)
+  rig.tracker.restart()
+  rig.hold(rest)
+  rig.turn_to(reading_pose, 200ms)
+  rig.hold(2s)
+  expect rig.gestures == List.filled(lifts, :lift)
+}
+
+test "a lift has 3 s from when the device last lay still" (rate: Rate) {
+  // Turning and being held take about 0.6 s more.
+  (pause, lifts) = each((2.2s, 1), (2.5s, 0))
+  var rig = Rig(face_up, rate)
+  rig.turn_to(Attitude { incline: 22.0 }, 200ms)
+  rig.hold(pause)
+  rig.turn_to(Attitude { incline: 33.0 }, 200ms)
+  rig.hold(2s)
+  expect rig.gestures == List.filled(lifts, :lift)
+}

@@ -3,6 +3,14 @@ import ./rig { Rate, Rig, face_up, upright, wave }
 
 const directions = [vec3(1.0, 0.0, 0.0), vec3(0.0, -1.0, 0.0), vec3(0.0, 0.6, 0.8)]
 
+// Jabs the device right and left in turn, for one sample each time.
+fn Rig.jab(edit self, strokes: Int, strength: F64 = 20.0, apart: Duration = 200ms) {
+  for stroke in 0..strokes {
+    if stroke > 0 { @hold(apart - @period) }
+    @push(@period, _ => vec3(if stroke % 2 == 0 { strength } else { -strength }, 0.0, 0.0))
+  }
+}
+
 test "a shake is reported once, whatever its pace, strength and direction" (rate: Rate) {
   (hertz, strength) = each((2.0, 18.0), (4.0, 15.0), (4.0, 80.0), (7.0, 25.0))
   direction = each(directions)
@@ -111,4 +119,48 @@ test "a device that's turned as it's shaken only turns its screen afterward" (ra
   expect rig.turns == []
   rig.hold(1s)
   expect rig.turns == [:landscape_left]
+}
+
+test "a shake is four strokes of 12 m/s² over 0.4 s, from 40 to 350 ms apart" {
+  (strokes, strength, apart, shakes) = each(
+    (3, 20.0, 300ms, 0),
+    (4, 20.0, 300ms, 1),
+    (8, 11.5, 200ms, 0),
+    (8, 12.5, 200ms, 1),
+    (4, 20.0, 130ms, 0),
+    (5, 20.0, 100ms, 1),
+    (30, 20.0, 35ms, 0),
+    (30, 20.0, 40ms, 1),
+    (8, 20.0, 350ms, 1),
+    (8, 20.0, 355ms, 0),
+  )
+
+  var rig = Rig(upright(0.0), 200)
+  rig.jab(strokes, strength, apart)
+  rig.hold(1s)
+  expect rig.gestures == List.filled(shakes, :shake)
+}
+
+test "a stroke has to turn 120° from the one before" {
+  (degrees, shakes) = each((115.0, 0), (125.0, 1))
+  var rig = Rig(upright(0.0), 200)
+  for stroke in 0..8 {
+    angle = (degrees * F64(stroke)).to_radians()
+    rig.push(5ms, _ => vec3(angle.cos(), 0.0, angle.sin()) * 20.0)
+    rig.hold(200ms)
+  }
+
+  expect rig.gestures == List.filled(shakes, :shake)
+}
+
+test "a shake ends after half a second with no movement of 8 m/s²" {
+  (strength, remaining) = each((7.5, 200ms), (8.5, 500ms))
+  var rig = Rig(upright(0.0), 200)
+  rig.jab(4)
+  rig.hold(295ms)
+  rig.jab(1, strength)
+  rig.hold(remaining - 5ms)
+  expect rig.tracker.is_shaking()
+  rig.hold(5ms)
+  expect not rig.tracker.is_shaking()
 }

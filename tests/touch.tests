@@ -1,0 +1,28 @@
+import ./rig { Attitude, Rate, Rig, face_down, face_up }
+
+test "a finger on the screen hides no gesture, and nor does the lock" (rate: Rate) {
+  var rig = Rig(face_up, rate)
+  rig.tracker.set_touches(each(0, 1, 2))
+  if each(false, true) { rig.tracker.lock() }
+  rig.turn_to(Attitude { incline: 50.0 })
+  rig.hold(1s)
+  rig.shake(1s)
+  rig.hold(1s)
+  rig.turn_to(face_down)
+  rig.hold(1.2s)
+  expect rig.gestures == [:lift, :shake, :flip]
+}
+
+test "nor does a tap in the middle of one" {
+  var rig = Rig(face_up)
+  for attitude in [Attitude { incline: 50.0 }, face_down] {
+    rig.turn_to(attitude)
+    for _ in 0..15 {
+      rig.tracker.set_touches(1)
+      rig.tracker.set_touches(0)
+      rig.hold(100ms)
+    }
+  }
+
+  expect rig.gestures == [:lift, :flip]
+}
