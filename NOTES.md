@@ -3,6 +3,7 @@
 ## Open questions
 - **What if a new screen doesn't allow the current orientation, while the device is flat, shaken or touched?** SPEC.md says that the orientation never changes then, but a landscape-only game that's opened on a table would stay in portrait for good. So `allow` switches at once, and only if it has to. It's the one exception to rule 1.
 - **What is a lift?** SPEC.md doesn't say. Here it's picking up a device that was lying still, and tilting it to be looked at. Raising it while it stays level isn't one, since an elevator does the same.
+- **Is a strong, slightly tilted reading a braking car, or a sensor that reads high?** One reading can't tell. SPEC.md says "never" of a flat device, so it's taken for a push. The cost is that a sensor that reads 2% high has to be raised 33° for a turn or a lift, in place of 25°, and one that reads 5% high 39°.
 
 ## Rules that must always hold
 1. My screen never turns while the device is nearly flat, being shaken or being touched.
@@ -14,7 +15,7 @@
 7. Ordinary walking isn't a shake, a flip, a lift or a turn.
 
 ## Other rules
-- "Nearly flat" is within 20° of level, face up or down. It's also whenever about 1 g goes through the screen, so that a flat device that's pushed sideways doesn't seem tilted.
+- "Nearly flat" is within 20° of level, face up or down. It's also whenever a whole 1 g points within 20° of straight through the screen, which is what such a device reads when it's pushed level.
 - "Being shaken" begins at the first movement of 8 m/s², before a shake is recognized, and lasts 0.35 s past the latest. Flips and lifts wait for that too.
 - So a hard run holds the screen still, and a shake that runs straight into one doesn't end until the run does.
 - Reversals less than 40 ms apart are a rattle, and ones more than 350 ms apart are separate moves. Neither is a shake, and nor is ringing that quickly dies away.

@@ -9,6 +9,7 @@ pub type Orientation = portrait | landscape_left | upside_down | landscape_right
 const tan_20_squared = 0.1325
 const tan_25_squared = 0.2174
 const tan_22_5 = 0.4142
+const sin_20 = 0.3421
 const cos_20 = 0.94
 const cos_100 = -0.174
 
@@ -26,10 +27,12 @@ pub fn may_be_flat(reading: Reading) -> Bool {
   suggests_flat(reading.gravity) or suggests_flat(reading.acceleration)
 }
 
-// A flat device that's slid along a table or braked in a car seems to tilt, but the whole of
-// gravity still goes through its screen.
+// A flat device that's slid along a table or braked in a car seems to tilt, but it still reads a
+// whole 1 g toward the sky, which is somewhere within 20° of straight through its screen.
 fn suggests_flat(acceleration: Vector) -> Bool {
-  is_flat(acceleration) or acceleration.z.abs() >= cos_20 * standard_gravity
+  most_toward_sky =
+    cos_20 * acceleration.z.abs() + sin_20 * along_screen_squared(acceleration).sqrt()
+  is_flat(acceleration) or most_toward_sky >= standard_gravity
 }
 
 pub fn is_face_down(acceleration: Vector) -> Bool {

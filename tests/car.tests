@@ -1,0 +1,60 @@
+// A nearly flat device that's pushed level reads as if it were tilted.
+
+import motion { Sample, Tracker, Vector }
+import vectors { vec3 }
+import ./rig { Attitude, Rate, Rig, face_up, wave }
+
+type Heading = Int where 0 <= it < 360
+
+// A level push on a device whose right edge is higher. A heading of 0° is toward that edge.
+fn level_push(incline: F64, heading: Heading, g: F64) -> Vector {
+  toward_edge = Attitude { incline: incline + 90.0, roll: 90.0 }.gravity()
+  angle = F64(heading).to_radians()
+  (toward_edge * angle.cos() + vec3(0.0, 9.81, 0.0) * angle.sin()) * g
+}
+
+test "a device at 10° that's pushed at 0.3 g isn't turned or lifted" (rate: Rate) {
+  var rig = Rig(Attitude { incline: 10.0, roll: 90.0 }, rate)
+  rig.push(3s, _ => level_push(10.0, 0, 0.3))
+  rig.hold(2s)
+  expect rig.turns == [] and rig.gestures == []
+}
+
+test "nor is one at up to 17°, pushed any way at up to 1 g" (rate: Rate, heading: Heading) {
+  incline = each(5.0, 17.0, 163.0)
+  g = each(0.15, 0.3, 0.6, 1.0)
+  var rig = Rig(Attitude { incline, roll: 90.0 }, rate)
+  rig.push(3s, _ => level_push(incline, heading, g))
+  rig.hold(1s)
+  expect rig.turns == [] and rig.gestures == []
+}
+
+test "on a rough road, that holds up to 12° and 0.7 g" (rate: Rate, heading: Heading) {
+  incline = each(0.0, 12.0)
+  g = each(0.25, 0.7)
+  var rig = Rig(Attitude { incline, roll: 90.0 }, rate)
+  sky = rig.attitude.gravity() / 9.81
+  rig.push(3s, seconds => level_push(incline, heading, g) + sky * 1.5 * wave(11.0, seconds))
+  rig.hold(1s)
+  expect rig.turns == [] and rig.gestures == []
+}
+
+test "with a perfect sensor, it holds right up to 20°" (heading: Heading, percent_of_g: u8) {
+  gravity = Attitude { incline: 19.99, roll: 90.0 }.gravity()
+  push = level_push(19.99, heading, F64(percent_of_g) / 100.0)
+  var tracker = Tracker.new()
+  for i in 0..200 {
+    acceleration = if i < 75 { gravity } else { gravity + push }
+    update = tracker.add(Sample { at: 20ms * i, acceleration })
+    expect update.orientation == :portrait and update.gesture is none
+  }
+}
+
+// A sensor that reads high looks pushed, so this is what the tests above cost.
+test "a device that's really raised is still turned and lifted" (rate: Rate) {
+  (gain, incline) = each((0.95, 26.0), (1.0, 26.0), (1.02, 33.0), (1.05, 39.0))
+  var rig = Rig(face_up, rate)
+  rig.play(2s, _ => face_up.gravity() * gain)
+  rig.play(2s, _ => Attitude { incline, roll: 90.0 }.gravity() * gain)
+  expect rig.turns == [:landscape_left] and rig.gestures == [:lift]
+}
