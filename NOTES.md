@@ -4,6 +4,7 @@
 - **What if a new screen doesn't allow the current orientation, while the device is flat, shaken or touched?** SPEC.md says that the orientation never changes then, but a landscape-only game that's opened on a table would stay in portrait for good. So `allow` switches at once, and only if it has to. It's the one exception to rule 1.
 - **What is a lift?** SPEC.md doesn't say. Here it's picking up a device that was lying still, and tilting it to be looked at. Raising it while it stays level isn't one, since an elevator does the same.
 - **Is a strong, slightly tilted reading a braking car, or a sensor that reads high?** One reading can't tell. SPEC.md says "never" of a flat device, so it's taken for a push. The cost is that a sensor that reads 2% high has to be raised 33° for a turn or a lift, in place of 25°, and one that reads 5% high 39°.
+- **When does a bump that rings become a shake?** To the sensor, slowly fading ringing is a shake. SPEC.md says that a bump "never" counts, so the line is drawn against the shake: one that's fading fast by its fourth stroke, and is over within a second, may be missed. Ringing that outlasts the limit in README.md still counts. `strength_kept` in core/shake.stet moves the line.
 
 ## Rules that must always hold
 1. My screen never turns while the device is nearly flat, being shaken or being touched.
@@ -18,7 +19,8 @@
 - "Nearly flat" is within 20° of level, face up or down. It's also whenever a whole 1 g points within 20° of straight through the screen, which is what such a device reads when it's pushed level.
 - "Being shaken" begins at the first movement of 8 m/s², before a shake is recognized, and lasts 0.35 s past the latest. Flips and lifts wait for that too.
 - So a hard run holds the screen still, and a shake that runs straight into one doesn't end until the run does.
-- Reversals less than 40 ms apart are a rattle, and ones more than 350 ms apart are separate moves. Neither is a shake, and nor is ringing that quickly dies away.
+- Reversals less than 40 ms apart are a rattle, and ones more than 350 ms apart are separate moves. Neither is a shake.
+- A shake is only recognized at a stroke that has 70% of the strength of the hardest in the last 0.6 to 0.9 s. So one that begins with a much harder knock takes 0.9 s.
 - Touches have no timestamps, and count in the order of the calls. They hold the screen, but don't stop gestures.
 - Samples may share a timestamp. After a gap of more than half a second, a turn, flip or lift that was under way is forgotten. A shake carries on until the device is seen to be calm.
 - When `allow` has to turn the screen, it takes the first of these that's allowed: the locked orientation, the way the device is held, and the first in the list.

@@ -1,6 +1,7 @@
 // Recognizes a shake: hard strokes, back and forth, at the pace of a hand.
 
 import ./gravity { Vector }
+import ./peak { Peak }
 
 // A stroke is a movement of at least this many m/s². It's above 1 g because a body can't come down
 // faster than it falls, so however hard its steps land, they all make strokes the same way.
@@ -20,9 +21,9 @@ const longest_stroke = 350ms
 const strokes_needed = 4
 const time_needed = 400ms
 
-// Something springy rings for longer, but dies away. So a stroke only completes a shake if it's
-// half as hard as the hardest so far, which is forgotten over about this long.
-const peak_memory = 1s
+// Something springy rings for longer, but dies away. So a stroke only completes a shake if it has
+// this share of the strength of every recent movement.
+const strength_kept = 0.7
 
 pub type Shake {
   // Whether a shake has been reported, and hasn't ended.
@@ -34,7 +35,7 @@ pub type Shake {
 // Strokes that may become a shake. `direction` is the latest one's, as a unit vector.
 pub data Run {
   direction: Vector,
-  peak: F64,
+  peak: Peak,
   strokes: StrokeCount = 1,
   duration: Duration = 0s,
   since_stroke: Duration = 0s,
@@ -75,13 +76,12 @@ fn next_run(previous: Run?, movement: Vector, elapsed: Duration) -> Run? {
   strength = movement.length()
   is_stroke = strength >= stroke_strength
   direction = movement.normalize_or_zero()
-  fresh: Run? = if is_stroke { Run { direction, peak: strength } } else { none }
+  fresh: Run? = if is_stroke { Run { direction, peak: Peak.new(strength) } } else { none }
 
   var run = previous else return fresh
   run.duration += elapsed
   run.since_stroke += elapsed
-  run.peak =
-    max(strength, run.peak * (-elapsed.float_seconds() / peak_memory.float_seconds()).exp())
+  run.peak.follow(strength, elapsed)
   if run.since_stroke > longest_stroke { return fresh }
 
   // A turn of 120° or more is a reversal, so shaking in circles counts too.
@@ -94,5 +94,6 @@ fn next_run(previous: Run?, movement: Vector, elapsed: Duration) -> Run? {
 fn Run.is_completed_by(self, movement: Vector) -> Bool {
   @strokes == strokes_needed
     and @duration >= time_needed
-    and movement.length() >= max(stroke_strength, @peak / 2.0)
+    and movement.length() >= stroke_strength
+    and movement.length() >= strength_kept * @peak.strength()
 }

@@ -89,6 +89,30 @@ test "nor does a bump that rings" (rate: Rate) {
   expect rig.gestures == [] and rig.turns == []
 }
 
+test "nor does one that rings at 8 Hz with a decay of up to 0.8 s" {
+  decay = each(0.4, 0.6, 0.8)
+  var rig = Rig(upright(0.0), 100)
+  rig.push(5s, seconds => vec3(40.0 * (-seconds / decay).exp() * wave(8.0, seconds), 0.0, 0.0))
+  expect rig.gestures == [] and rig.turns == []
+}
+
+type Percent = Int where 0 <= it <= 100
+
+test "nor does any with a decay of up to 0.5 s, at four or more samples a swing" (
+  rate: Rate,
+  pace: Percent,
+  force: Percent,
+  phase: Percent,
+) {
+  hertz = 1.0 + (min(F64(rate) / 4.0, 15.0) - 1.0) * F64(pace) / 100.0
+  knock = each(directions) * 15.0 * 100.0.pow(F64(force) / 100.0)
+  lead = F64(phase) / 100.0 / hertz
+  decay = each(0.2, 0.5)
+  var rig = Rig(upright(0.0), rate)
+  rig.push(4s, seconds => knock * (-seconds / decay).exp() * wave(hertz, seconds + lead))
+  expect not rig.gestures.has(:shake)
+}
+
 test "nor does a drop that bounces" (rate: Rate) {
   var rig = Rig(face_up, rate)
   for fall in [450ms, 250ms, 140ms, 80ms, 40ms] {
@@ -163,4 +187,23 @@ test "a shake ends after half a second with no movement of 8 m/s²" {
   expect rig.tracker.is_shaking()
   rig.hold(5ms)
   expect not rig.tracker.is_shaking()
+}
+
+test "a shake of a second counts, though it swells and fades or tires" (rate: Rate) {
+  hertz = each(3.0, 4.0, 5.0)
+  var swelling = Rig(upright(0.0), rate), tiring = copy swelling
+  swelling.push(1s, seconds => vec3(30.0 * wave(0.5, seconds) * wave(hertz, seconds), 0.0, 0.0))
+  tiring.push(1s, seconds => vec3((30.0 - 10.0 * seconds) * wave(hertz, seconds), 0.0, 0.0))
+  expect swelling.gestures == [:shake] and tiring.gestures == [:shake]
+}
+
+test "the last stroke needs 70% of the strength of those before it" {
+  (last, shakes) = each((26.5, 0), (29.5, 1))
+  var rig = Rig(upright(0.0), 200)
+  for strength in [20.0, -40.0, 20.0, -last] {
+    rig.jab(1, strength)
+    rig.hold(250ms)
+  }
+
+  expect rig.gestures == List.filled(shakes, :shake)
 }
