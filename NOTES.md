@@ -22,7 +22,7 @@
 - Reversals less than 40 ms apart are a rattle, and ones more than 350 ms apart are separate moves. Neither is a shake.
 - A shake is only recognized at a stroke that has 70% of the strength of the hardest in the last 0.6 to 0.9 s. So one that begins with a much harder knock takes 0.9 s.
 - Touches have no timestamps, and count in the order of the calls. They hold the screen, but don't stop gestures.
-- Samples may share a timestamp. After a gap of more than half a second, a turn, flip or lift that was under way is forgotten. A shake carries on until the device is seen to be calm.
+- Samples may share a timestamp. After a gap of more than half a second, a turn, flip or lift that was under way is forgotten. A shake carries on across any gap until the device is seen to be calm, and one sample shows at most 0.2 s of calm.
 - When `allow` has to turn the screen, it takes the first of these that's allowed: the locked orientation, the way the device is held, and the first in the list.
 - A locked screen goes back to the user's choice once that's allowed again.
 - A suggestion stays through a touch. It's withdrawn when the device is laid flat or settles another way.

@@ -13,6 +13,9 @@ const stir_strength = 8.0
 // A shake is over once nothing has stirred for this long.
 const end_time = 500ms
 
+// The sample that follows some lost ones may fall between two strokes, and mustn't end the shake.
+const most_calm_per_sample = 200ms
+
 // Reversals that come faster than this are a rattle, and slower ones are separate moves.
 const shortest_stroke = 40ms
 const longest_stroke = 350ms
@@ -49,7 +52,12 @@ pub fn Shake.new() -> Shake { Shake {} }
 pub fn Shake.follow(edit self, movement: Vector, elapsed: Duration) -> Bool {
   claim result == (@is_shaking and not old @is_shaking)
 
-  @calm_for = if movement.length() >= stir_strength { 0s } else { @calm_for + elapsed }
+  @calm_for = if movement.length() >= stir_strength {
+    0s
+  } else {
+    @calm_for + min(elapsed, most_calm_per_sample)
+  }
+
   if @is_shaking {
     @is_shaking = @calm_for < end_time
     return false

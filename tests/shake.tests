@@ -59,6 +59,30 @@ test "a shake that loses some samples is still one" {
   expect rig.gestures == [:shake]
 }
 
+test "it's one shake wherever in a stroke the samples are lost, and holds the screen" {
+  var rig = Rig(upright(0.0))
+  rig.attitude = upright(90.0)
+  before = 1s + each(0..13) * 20ms
+  lost = each(300ms, 400ms, 480ms)
+  rig.shake(before)
+  rig.now += lost
+  rig.push(
+    2s,
+    seconds => vec3(22.0 * wave(4.0, seconds + (before + lost).float_seconds()), 0.0, 0.0),
+  )
+  expect rig.gestures == [:shake] and rig.turns == []
+}
+
+test "at five samples a second, a shake still ends on time" {
+  var rig = Rig(upright(0.0))
+  rig.shake(1s)
+  rig.period = 200ms
+  rig.hold(400ms)
+  expect rig.tracker.is_shaking()
+  rig.hold(200ms)
+  expect not rig.tracker.is_shaking()
+}
+
 test "shakes with a rest between them are each reported" (rate: Rate) {
   var rig = Rig(face_up, rate)
   for _ in 0..3 {
