@@ -87,6 +87,10 @@ pub type Tracker {
     @locked_to() == (old self).locked_to()
   }
 
+  // No other call starts, ends or hides a gesture.
+  claim every pub method except [add, restart] { @senses_like(old self) }
+  claim every pub method except [set_neutral] { identical(@neutral, old @neutral) }
+
 type Latest { at: Duration, reading: Reading }
 
 // The screen allows every orientation, and stays in this one until the device settles in another.
@@ -171,6 +175,15 @@ pub fn Tracker.allow(edit self, orientations: [Orientation]) fails NothingAllowe
   claim fails == orientations.is_empty()
   claim if fails { identical(self, old self) } else { @allowed() == orientations }
   claim if orientations.has((old self).orientation()) { @orientation() == (old self).orientation() }
+  claim if succeeds and not orientations.has((old self).orientation()) {
+    if old @locked_to() is some(choice) and orientations.has(choice) {
+      @orientation() == choice
+    } else if old @screen.held is some(held) and orientations.has(held) {
+      @orientation() == held
+    } else {
+      @orientation() == orientations[0]
+    }
+  }
 
   @screen.allow(orientations)
 }
@@ -199,6 +212,7 @@ pub fn Tracker.accept_suggestion(edit self) -> Bool {
 
 // Chooses the pose that has no tilt, by what `gravity()` returns in it. Until then, it's face up.
 pub fn Tracker.set_neutral(edit self, pose_gravity: Vector) fails BadNeutral {
+  claim fails == (not is_in_range(pose_gravity) or pose_gravity.length() < 3.0)
   claim if fails { identical(self, old self) }
 
   if not is_in_range(pose_gravity) or is_weightless(pose_gravity) { fail BadNeutral {} }
@@ -263,3 +277,11 @@ fn is_in_range(acceleration: Vector) -> Bool {
 // For the proofs in proved.stet.
 internal spec fn Tracker.latest_time(self) -> Duration? { @latest?.at }
 internal spec fn Tracker.shake_state(self) -> Shake { @shake }
+
+// Whether two trackers agree on all that gestures are recognized from.
+internal spec fn Tracker.senses_like(self, other: Tracker) -> Bool {
+  identical(@latest, other.latest)
+    and identical(@shake, other.shake)
+    and identical(@flip, other.flip)
+    and identical(@lift, other.lift)
+}

@@ -2,7 +2,7 @@
 // makes the calls that a user would, and claims a rule from NOTES.md. The limits are written out
 // again on purpose, so that a slip in the code's constants breaks a proof.
 
-import ./motion { Orientation, Sample, Tracker, Vector }
+import ./motion { Gesture, Orientation, Sample, Tracker, Vector }
 
 // Whether a sample turned the screen.
 fn turns(edit tracker: Tracker, sample: Sample) -> Bool {
@@ -11,9 +11,20 @@ fn turns(edit tracker: Tracker, sample: Sample) -> Bool {
   tracker.orientation() != before
 }
 
+fn gesture_at(edit tracker: Tracker, sample: Sample) -> Gesture? {
+  update = tracker.add(sample) catch _ { return none }
+  update.gesture
+}
+
 pub fn stays_put_when_flat(edit tracker: Tracker, sample: Sample) -> Bool {
   claim if is_nearly_flat(sample.acceleration) { not result }
   claim if tracker.gravity() is some(gravity) and is_nearly_flat(gravity) { not result }
+
+  turns(edit tracker, sample)
+}
+
+pub fn stays_put_when_pushed_level(edit tracker: Tracker, sample: Sample) -> Bool {
+  claim if could_be_pushed_level(sample.acceleration) { not result }
 
   turns(edit tracker, sample)
 }
@@ -31,6 +42,14 @@ pub fn only_turns_well_past_a_boundary(edit tracker: Tracker, sample: Sample) ->
   }
 
   turns(edit tracker, sample)
+}
+
+// Two trackers that have had the same samples report the same gesture, and still agree afterward,
+// whatever their touches, locks and screens.
+pub fn touches_hide_no_gesture(edit one: Tracker, edit other: Tracker, sample: Sample) -> Bool {
+  claim if (old one).senses_like(old other) { result and one.senses_like(other) }
+
+  gesture_at(edit one, sample) == gesture_at(edit other, sample)
 }
 
 // Counts the shakes that are reported until half a second passes with no movement of 8 m/s².
@@ -98,6 +117,12 @@ data Burst { first: Duration, last: Duration }
 
 // 0.1325 is the square of tan 20°.
 spec fn is_nearly_flat(a: Vector) -> Bool { a.x * a.x + a.y * a.y <= 0.1325 * (a.z * a.z) }
+
+// Whether a whole 1 g lies along a direction that's 20° from straight through the screen. The
+// factors are its cosine and sine.
+fn could_be_pushed_level(a: Vector) -> Bool {
+  0.94 * a.z.abs() + 0.3421 * (a.x * a.x + a.y * a.y).sqrt() >= 9.80665
+}
 
 // Whether the screen's top is within 22.5° of the highest direction on it. 0.4142 is tan 22.5°.
 spec fn is_held_in(orientation: Orientation, a: Vector) -> Bool {

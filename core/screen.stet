@@ -8,7 +8,7 @@ pub type Screen {
   pub readonly allowed: List<Orientation>,
 
   // Where the device last settled, whether or not the screen followed. It's none after lying flat.
-  held: Orientation? = none,
+  pub readonly held: Orientation? = none,
 
   // The user's choice, while rotation is locked. The screen returns to it whenever that's allowed.
   pub readonly locked_to: Orientation? = none,
