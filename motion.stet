@@ -277,6 +277,8 @@ fn is_in_range(acceleration: Vector) -> Bool {
 // For the proofs in proved.stet.
 internal spec fn Tracker.latest_time(self) -> Duration? { @latest?.at }
 internal spec fn Tracker.shake_state(self) -> Shake { @shake }
+internal spec fn Tracker.flip_state(self) -> Flip { @flip }
+internal spec fn Tracker.lift_state(self) -> Lift { @lift }
 
 // Whether two trackers agree on all that gestures are recognized from.
 internal spec fn Tracker.senses_like(self, other: Tracker) -> Bool {

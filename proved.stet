@@ -2,6 +2,7 @@
 // makes the calls that a user would, and claims a rule from NOTES.md. The limits are written out
 // again on purpose, so that a slip in the code's constants breaks a proof.
 
+import ./core/steady { Steady }
 import ./motion { Gesture, Orientation, Sample, Tracker, Vector }
 
 // Whether a sample turned the screen.
@@ -115,8 +116,116 @@ pub fn ignores_a_bump(samples: [Sample]) -> Bool {
 
 data Burst { first: Duration, last: Duration }
 
+// Checks each flip that's reported. The screen was in view at most 3 s before, and since any
+// earlier flip or gap. Gravity has been face down for 300 ms, and the sample is face down too.
+pub fn only_reports_a_real_flip(edit tracker: Tracker, samples: [Sample]) -> Bool {
+  claim result
+
+  tracker.restart()
+  var now: Duration? = none, viewed_at: Duration? = none, down_since: Duration? = none
+  for sample in samples {
+    invariant now == tracker.latest_time()
+    invariant if tracker.flip_state().since_in_view is some(since) {
+      now is some(time) and viewed_at is some(viewed) and viewed <= time and time - viewed <= since
+    }
+
+    invariant if down_since is some(down) { now is some(time) and down <= time }
+    invariant has_lasted(tracker.flip_state().rest, down_since, now)
+
+    update = tracker.add(sample) catch _ { continue }
+    gravity = tracker.gravity() else return false
+    if is_gap(now, sample.at) { (viewed_at, down_since) = (none, none) }
+    now = sample.at
+    if is_in_view(gravity) { viewed_at = sample.at }
+    down_since = if is_face_down(gravity) { down_since else sample.at } else { none }
+
+    if update.gesture == :flip {
+      viewed = viewed_at else return false
+      down = down_since else return false
+      if sample.at - viewed > 3s or sample.at - down < 300ms { return false }
+      if not is_face_down(sample.acceleration) { return false }
+      viewed_at = none
+    }
+  }
+
+  true
+}
+
+// Checks each lift that's reported. The device lay flat and still at most 3 s before, and since any
+// earlier lift or gap. Gravity has been raised and in view for 300 ms, and the sample is in view
+// and not flat.
+pub fn only_reports_a_real_lift(edit tracker: Tracker, samples: [Sample]) -> Bool {
+  claim result
+
+  tracker.restart()
+  var now: Duration? = none, rest: Rest? = none
+  var rested_at: Duration? = none, up_since: Duration? = none
+  for sample in samples {
+    invariant now == tracker.latest_time()
+    invariant identical(tracker.lift_state().rest.anchor, rest?.gravity)
+    invariant if rest is some(still) { now is some(time) and still.since <= time }
+    invariant has_lasted(tracker.lift_state().rest, rest?.since, now)
+    invariant if tracker.lift_state().since_rest is some(since) {
+      now is some(time) and rested_at is some(rested) and rested <= time and time - rested <= since
+    }
+
+    invariant if up_since is some(up) { now is some(time) and up <= time }
+    invariant has_lasted(tracker.lift_state().look, up_since, now)
+
+    update = tracker.add(sample) catch _ { continue }
+    gravity = tracker.gravity() else return false
+    if is_gap(now, sample.at) { (rest, rested_at, up_since) = (none, none, none) }
+    now = sample.at
+    still = if rest is some(before) and (gravity - before.gravity).length() <= 0.3 {
+      before
+    } else {
+      Rest { gravity, since: sample.at }
+    }
+
+    rest = still
+    if is_nearly_flat(gravity) and sample.at - still.since >= 1s { rested_at = sample.at }
+    up_since = if is_raised(gravity) and is_in_view(gravity) {
+      up_since else sample.at
+    } else {
+      none
+    }
+
+    if update.gesture == :lift {
+      rested = rested_at else return false
+      up = up_since else return false
+      if sample.at - rested > 3s or sample.at - up < 300ms { return false }
+      if not is_in_view(sample.acceleration) or is_nearly_flat(sample.acceleration) { return false }
+      if could_be_pushed_level(sample.acceleration) { return false }
+      rested_at = none
+    }
+  }
+
+  true
+}
+
+// Gravity has stayed within 0.3 m/s² of this value since then.
+data Rest { gravity: Vector, since: Duration }
+
+// Whether a timer has counted no more than the time that has really passed since `start`.
+spec fn has_lasted(steady: Steady, start: Duration?, now: Duration?) -> Bool {
+  steady.anchor is none
+    or (start is some(first) and now is some(time) and steady.duration <= time - first)
+}
+
+fn is_gap(previous: Duration?, at: Duration) -> Bool {
+  previous is some(time) and at - time > 500ms
+}
+
+// 0.2174 is the square of tan 25°.
+fn is_raised(a: Vector) -> Bool { a.x * a.x + a.y * a.y >= max(9.0, 0.2174 * (a.z * a.z)) }
+
+fn is_face_down(a: Vector) -> Bool { is_nearly_flat(a) and a.z <= -3.0 }
+
+// -0.174 is cos 100°.
+fn is_in_view(a: Vector) -> Bool { not (a.length() < 3.0) and a.z >= -0.174 * a.length() }
+
 // 0.1325 is the square of tan 20°.
-spec fn is_nearly_flat(a: Vector) -> Bool { a.x * a.x + a.y * a.y <= 0.1325 * (a.z * a.z) }
+fn is_nearly_flat(a: Vector) -> Bool { a.x * a.x + a.y * a.y <= 0.1325 * (a.z * a.z) }
 
 // Whether a whole 1 g lies along a direction that's 20° from straight through the screen. The
 // factors are its cosine and sine.

@@ -13,7 +13,10 @@ const rest_time = 300ms
 const rest_drift = 1.0
 
 // `since_in_view` is none until the screen has been in view, and again after each flip.
-pub type Flip { since_in_view: Duration? = none, rest: Steady = Steady.new() }
+pub type Flip {
+  pub readonly since_in_view: Duration? = none,
+  pub readonly rest: Steady = Steady.new(),
+}
 
 pub fn Flip.new() -> Flip { Flip {} }
 

@@ -16,11 +16,11 @@ const look_time = 300ms
 const look_drift = 0.175
 
 pub type Lift {
-  rest: Steady = Steady.new(),
-  look: Steady = Steady.new(),
+  pub readonly rest: Steady = Steady.new(),
+  pub readonly look: Steady = Steady.new(),
 
   // It's none until the device has lain still, and again after each lift.
-  since_rest: Duration? = none,
+  pub readonly since_rest: Duration? = none,
 }
 
 pub fn Lift.new() -> Lift { Lift {} }

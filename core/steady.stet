@@ -2,7 +2,7 @@
 
 import ./gravity { Vector }
 
-pub type Steady { anchor: Vector? = none, pub readonly duration: Duration = 0s }
+pub type Steady { pub readonly anchor: Vector? = none, pub readonly duration: Duration = 0s }
 
 pub fn Steady.new() -> Steady { Steady {} }
 
