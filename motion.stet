@@ -276,6 +276,8 @@ fn is_in_range(acceleration: Vector) -> Bool {
 
 // For the proofs in proved.stet.
 internal spec fn Tracker.latest_time(self) -> Duration? { @latest?.at }
+internal spec fn Tracker.is_touched(self) -> Bool { @touches > 0 }
+internal spec fn Tracker.settling_state(self) -> Settling { @settling }
 internal spec fn Tracker.shake_state(self) -> Shake { @shake }
 internal spec fn Tracker.flip_state(self) -> Flip { @flip }
 internal spec fn Tracker.lift_state(self) -> Lift { @lift }

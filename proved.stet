@@ -45,6 +45,79 @@ pub fn only_turns_well_past_a_boundary(edit tracker: Tracker, sample: Sample) ->
   turns(edit tracker, sample)
 }
 
+// Returns false if the screen turns, or there's a flip or a lift, less than 350 ms after a movement
+// of 8 m/s². That covers the first strokes of a shake, before it's recognized.
+pub fn waits_between_strokes(edit tracker: Tracker, samples: [Sample]) -> Bool {
+  claim result
+
+  var last_moved: Duration? = none
+  for sample in samples {
+    invariant if last_moved is some(moved) {
+      tracker.latest_time() is some(now)
+        and moved <= now
+        and tracker.shake_state().calm_for <= now - moved
+    }
+
+    before = tracker.orientation()
+    update = tracker.add(sample) catch _ { continue }
+    if is_moving(tracker, 8.0) { last_moved = sample.at }
+    if last_moved is some(moved) and sample.at - moved < 350ms {
+      if update.orientation != before or update.gesture is some(:flip | :lift) { return false }
+    }
+  }
+
+  true
+}
+
+pub type Input = sample(Sample) | touches(Size)
+
+// Returns false if an unlocked screen ever turns to `target` before gravity has been there, raised,
+// for 300 ms with no touch and no gap.
+pub fn waits_for_a_pose_to_settle(
+  edit tracker: Tracker,
+  target: Orientation,
+  inputs: [Input],
+) -> Bool {
+  claim result
+
+  tracker.restart()
+  tracker.unlock()
+  tracker.set_touches(0)
+  var now: Duration? = none, held_since: Duration? = none, is_touched = false
+  for input in inputs {
+    invariant now == tracker.latest_time() and tracker.locked_to() is none
+    invariant is_touched == tracker.is_touched()
+    invariant if is_touched { tracker.settling_state().candidate is none }
+    invariant if held_since is some(held) { now is some(time) and held <= time }
+    invariant if tracker.settling_state().candidate == target {
+      has_lasted(tracker.settling_state().steady, held_since, now)
+    }
+
+    match input {
+      :touches(count) => {
+        tracker.set_touches(count)
+        is_touched = count > 0
+        if is_touched { held_since = none }
+      }
+      :sample(sample) => {
+        before = tracker.orientation()
+        update = tracker.add(sample) catch _ { continue }
+        gravity = tracker.gravity() else return false
+        if is_gap(now, sample.at) { held_since = none }
+        now = sample.at
+        is_held = is_raised(gravity) and is_held_in(target, gravity) and not is_touched
+        held_since = if is_held { held_since else sample.at } else { none }
+        if update.orientation == target and before != target {
+          held = held_since else return false
+          if sample.at - held < 300ms { return false }
+        }
+      }
+    }
+  }
+
+  true
+}
+
 // Two trackers that have had the same samples report the same gesture, and still agree afterward,
 // whatever their touches, locks and screens.
 pub fn touches_hide_no_gesture(edit one: Tracker, edit other: Tracker, sample: Sample) -> Bool {
@@ -234,7 +307,7 @@ fn could_be_pushed_level(a: Vector) -> Bool {
 }
 
 // Whether the screen's top is within 22.5° of the highest direction on it. 0.4142 is tan 22.5°.
-spec fn is_held_in(orientation: Orientation, a: Vector) -> Bool {
+fn is_held_in(orientation: Orientation, a: Vector) -> Bool {
   match orientation {
     :portrait => a.x.abs() <= 0.4142 * a.y
     :landscape_left => a.y.abs() <= 0.4142 * a.x

@@ -10,7 +10,10 @@ const settle_time = 300ms
 // of a walk, and less than a turn that's only passing through.
 const settle_drift = 0.26
 
-pub type Settling { candidate: Orientation? = none, steady: Steady = Steady.new() }
+pub type Settling {
+  pub readonly candidate: Orientation? = none,
+  pub readonly steady: Steady = Steady.new(),
+}
 
 pub fn Settling.new() -> Settling { Settling {} }
 
