@@ -189,6 +189,83 @@ pub fn ignores_a_bump(samples: [Sample]) -> Bool {
 
 data Burst { first: Duration, last: Duration }
 
+// Returns false if a shake is ever reported before its fourth stroke.
+pub fn needs_four_strokes(samples: [Sample]) -> Bool {
+  claim result
+
+  var tracker = Tracker.new(), latest: Stroke? = none
+  for sample in samples {
+    invariant if latest is some(stroke) {
+      tracker.latest_time() is some(now) and stroke.at <= now and stroke.number >= 1
+    }
+
+    invariant if tracker.shake_state().run is some(run) {
+      latest is some(stroke)
+        and tracker.latest_time() is some(now)
+        and not tracker.is_shaking()
+        and identical(run.direction, stroke.direction)
+        and run.strokes <= stroke.number
+        and run.since_stroke == now - stroke.at
+        and run.since_stroke <= 350ms
+    } else if latest is some(stroke) {
+      tracker.latest_time() is some(now)
+        and if tracker.is_shaking() {
+          tracker.shake_state().calm_for <= now - stroke.at
+        } else {
+          now - stroke.at > 350ms
+        }
+    }
+
+    update = tracker.add(sample) catch _ { continue }
+    if tracker.movement() is some(movement) and movement.length() >= 12.0 {
+      latest = next_stroke(latest, movement.normalize_or_zero(), sample.at)
+    }
+
+    if update.gesture == :shake and (latest?.number else 0) < 4 { return false }
+  }
+
+  true
+}
+
+// `number` counts the strokes in a row, up to four.
+data Stroke { direction: Vector, at: Duration, number: Int }
+
+// A movement of 12 m/s² is the next stroke if it turns 120° or more from the last, and comes 40 to
+// 350 ms after it began.
+fn next_stroke(previous: Stroke?, direction: Vector, at: Duration) -> Stroke {
+  first = Stroke { direction, at, number: 1 }
+  last = previous else return first
+  if at - last.at > 350ms { return first }
+  if not (direction.dot(last.direction) <= -0.5) { return last }
+  if at - last.at < 40ms { first } else { Stroke { ..first, number: min(last.number, 3) + 1 } }
+}
+
+// Returns false if a shake is ever reported less than 400 ms after `knock`, at a movement with less
+// than 70% of its strength.
+pub fn ignores_what_dies_away(edit tracker: Tracker, knock: Sample, samples: [Sample]) -> Bool {
+  claim result
+
+  _ = tracker.add(knock) catch _ { return true }
+  strength = (tracker.movement() else return false).length()
+  if not (strength >= 12.0) { return true }
+  prove tracker.shake_state().calm_for == 0s
+  prove if tracker.shake_state().run is some(run) { run.peak.remembers(strength, 0s) }
+
+  for sample in samples {
+    invariant tracker.latest_time() is some(now) and knock.at <= now and now - knock.at < 400ms
+    invariant if tracker.shake_state().run is some(run) and tracker.latest_time() is some(now) {
+      run.duration <= now - knock.at or run.peak.remembers(strength, now - knock.at)
+    }
+
+    update = tracker.add(sample) catch _ { continue }
+    if sample.at - knock.at >= 400ms { break }
+    movement = tracker.movement() else return false
+    if update.gesture == :shake and movement.length() / 0.7 < strength { return false }
+  }
+
+  true
+}
+
 // Checks each flip that's reported. The screen was in view at most 3 s before, and since any
 // earlier flip or gap. Gravity has been face down for 300 ms, and the sample is face down too.
 pub fn only_reports_a_real_flip(edit tracker: Tracker, samples: [Sample]) -> Bool {

@@ -34,6 +34,7 @@ pub type Shake {
   pub readonly calm_for: Duration = 0s,
   pub readonly run: Run? = none,
 }
+  claim if @is_shaking { @run is none }
 
 // Strokes that may become a shake. `direction` is the latest one's, as a unit vector.
 pub data Run {
@@ -51,6 +52,7 @@ pub fn Shake.new() -> Shake { Shake {} }
 // Returns true at the one sample where a shake is recognized.
 pub fn Shake.follow(edit self, movement: Vector, elapsed: Duration) -> Bool {
   claim result == (@is_shaking and not old @is_shaking)
+  claim if @run is some(run) { run.peak.remembers(movement.length(), 0s) }
 
   @calm_for = if movement.length() >= stir_strength {
     0s
@@ -103,5 +105,5 @@ fn Run.is_completed_by(self, movement: Vector) -> Bool {
   @strokes == strokes_needed
     and @duration >= time_needed
     and movement.length() >= stroke_strength
-    and movement.length() >= strength_kept * @peak.strength()
+    and @peak.is_at_most(movement.length() / strength_kept)
 }
