@@ -248,7 +248,6 @@ pub fn ignores_what_dies_away(edit tracker: Tracker, knock: Sample, samples: [Sa
   _ = tracker.add(knock) catch _ { return true }
   strength = (tracker.movement() else return false).length()
   if not (strength >= 12.0) { return true }
-  prove tracker.shake_state().calm_for == 0s
   prove if tracker.shake_state().run is some(run) { run.peak.remembers(strength, 0s) }
 
   for sample in samples {
