@@ -31,6 +31,7 @@ pub data Rig {
   attitude: Attitude,
   period: Duration,
   rng: random.Rng,
+  is_uneven: Bool = false,  // Whether samples come from none to two periods apart.
   now: Duration = 0s,
   turns: List<Orientation> = [],
   gestures: List<Gesture> = [],
@@ -48,7 +49,7 @@ pub fn Rig.new(attitude: Attitude, rate: Rate = 50) -> Rig {
 pub fn Rig.play(edit self, duration: Duration, signal: fn(F64) -> Vector) {
   start = @now
   while @now - start < duration {
-    @now += @period
+    @now += if @is_uneven { @period * @rng.below(9) / 4 } else { @period }
     noise = vec3(@rng.normal(), @rng.normal(), @rng.normal()) * 0.05
     acceleration = signal((@now - start).float_seconds()) + noise
     before = @tracker.orientation()

@@ -66,6 +66,17 @@ test "whatever came before, each shake counts and the screen still turns" (
   }
 }
 
+test "turns and gestures are noticed from samples that are unevenly spaced" (rate: Rate) {
+  var rig = Rig { ..Rig(face_up, rate), is_uneven: true }
+  rig.turn_to(Attitude { incline: 50.0, roll: 90.0 })
+  rig.hold(1s)
+  rig.shake(2s)
+  rig.hold(1s)
+  rig.turn_to(Attitude { incline: 180.0, roll: 90.0 })
+  rig.hold(1.5s)
+  expect rig.gestures == [:lift, :shake, :flip] and rig.turns == [:landscape_left]
+}
+
 test "no sample spoils the numbers" (samples: List<(Duration, F64, F64, F64)>) {
   var tracker = Tracker.new()
   for (at, x, y, z) in samples {

@@ -45,6 +45,23 @@ test "nor is a pocket or a jog" (rate: Rate) {
   expect rig.gestures == [] and rig.turns == [:upside_down]
 }
 
+test "nor is any way of carrying it, with samples that are evenly spaced or not" (
+  rate: Rate,
+  incline: u8,
+  roll: u8,
+  is_uneven: Bool,
+) {
+  attitude = Attitude { incline: F64(incline) * 180.0 / 255.0, roll: F64(roll) * 360.0 / 256.0 }
+  var rig = Rig { ..Rig(attitude, rate), is_uneven }
+  rig.walk(each(stroll, walk, hurry), 5s)
+  rig.hold(1s)
+  expect rig.gestures == []
+
+  // A device that's carried near the edge of an orientation may sway into it, but never back.
+  expect rig.turns.size <= 1
+  if attitude.incline <= 20.0 or attitude.incline >= 160.0 { expect rig.turns == [] }
+}
+
 test "the screen still turns during a walk" (rate: Rate) {
   var rig = Rig(Attitude { incline: each(35.0, 50.0, 90.0) }, rate)
   gait = each(stroll, walk, hurry)
