@@ -86,10 +86,13 @@ pub type Tracker {
   claim every pub method except [lock, unlock, accept_suggestion] {
     @locked_to() == (old self).locked_to()
   }
+  claim every pub method except [set_neutral] { identical(@neutral, old @neutral) }
+
+  // Only a sample says how the device is held.
+  claim every pub method except [add] { @screen.held == old @screen.held }
 
   // No other call starts, ends or hides a gesture.
   claim every pub method except [add, restart] { @senses_like(old self) }
-  claim every pub method except [set_neutral] { identical(@neutral, old @neutral) }
 
 type Latest { at: Duration, reading: Reading }
 

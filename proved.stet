@@ -118,6 +118,19 @@ pub fn waits_for_a_pose_to_settle(
   true
 }
 
+// Returns the suggestion after a sample.
+pub fn keeps_a_suggestion_until_flat(edit tracker: Tracker, sample: Sample) -> Orientation? {
+  claim if succeeds and tracker.gravity() is some(gravity) {
+    if is_nearly_flat(gravity) {
+      result is none
+    } else if tracker.is_touched() {
+      result == (old tracker).suggestion()
+    }
+  }
+
+  tracker.add(sample).suggestion
+}
+
 // Two trackers that have had the same samples report the same gesture, and still agree afterward,
 // whatever their touches, locks and screens.
 pub fn touches_hide_no_gesture(edit one: Tracker, edit other: Tracker, sample: Sample) -> Bool {

@@ -68,3 +68,18 @@ test "after a gap, the old gravity doesn't show as movement" {
   rig.play(20ms, _ => level)
   expect is_near(rig.tracker.movement(), vec3(0.0, 0.0, 0.0), 0.3)
 }
+
+test "gravity and movement add up to the latest sample" (readings: List<(i8, i8, i8)>) {
+  var tracker = Tracker.new()
+  for i, (x, y, z) in readings {
+    acceleration = vec3(F64(x), F64(y), F64(z))
+    _ = tracker.add(Sample { at: 20ms * i, acceleration })
+    gravity = tracker.gravity() else panic("it has had a sample")
+    expect is_near(tracker.movement(), acceleration - gravity, 1e-9)
+  }
+}
+
+test "a million m/s² is in range" {
+  var tracker = Tracker.new()
+  expect tracker.add(Sample { at: 0s, acceleration: vec3(1e6, -1e6, 1e6) }) succeeds
+}

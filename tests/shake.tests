@@ -231,3 +231,33 @@ test "the last stroke needs 70% of the strength of those before it" {
 
   expect rig.gestures == List.filled(shakes, :shake)
 }
+
+test "a shake that follows a much harder knock counts within about a second" (rate: Rate) {
+  var rig = Rig(upright(0.0), rate)
+  rig.push(40ms, _ => vec3(-100.0, 0.0, 0.0))
+  rig.shake(1.1s)
+  expect rig.gestures == [:shake]
+}
+
+test "the calm that ends a shake has to be seen" {
+  // The sample after a short gap counts for 0.2 s. After a long one, the count starts again.
+  (lost, remaining) = each((400ms, 205ms), (600ms, 505ms))
+  var rig = Rig(upright(0.0), 200)
+  rig.jab(4)
+  rig.hold(100ms)
+  rig.now += lost
+  rig.hold(remaining - 5ms)
+  expect rig.tracker.is_shaking()
+  rig.hold(5ms)
+  expect not rig.tracker.is_shaking()
+}
+
+test "the screen is free to turn 0.35 s after the last hard movement" {
+  var rig = Rig(upright(0.0), 200)
+  rig.attitude = upright(90.0)
+  rig.jab(8, 10.0)
+  rig.hold(345ms)
+  expect rig.turns == []
+  rig.hold(5ms)
+  expect rig.turns == [:landscape_left]
+}

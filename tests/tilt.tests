@@ -77,3 +77,21 @@ test "a neutral pose that isn't gravity is refused" {
   expect tracker.set_neutral(vec3(each(0.0, 1.0, 1e300, F64.nan()), 0.0, 0.0)) fails BadNeutral {}
   expect has_tilt(tracker, 0.0, 0.0)
 }
+
+test "tilt outlasts a jolt, but not a fall" {
+  var rig = Rig(face_up)
+  rig.play(20ms, _ => vec3(0.0, 0.0, 0.0))
+  expect has_tilt(rig.tracker, 0.0, 0.0, 0.5)
+  rig.play(400ms, _ => vec3(0.0, 0.0, 0.0))
+  expect rig.tracker.tilt() is none
+}
+
+test "a neutral pose that's rolled only counts as lying on your side once it's nearly there" {
+  var leaning = tracker_in(upright(35.0).gravity())
+  leaning.set_neutral(upright(55.0).gravity())
+  expect has_tilt(leaning, 20.0, 0.0)
+
+  var sideways = tracker_in(Attitude { incline: 70.0, roll: 75.0 }.gravity())
+  sideways.set_neutral(upright(75.0).gravity())
+  expect has_tilt(sideways, 20.0, 0.0)
+}

@@ -1,4 +1,4 @@
-import ./rig { Attitude, Rate, Rig, face_down, face_up }
+import ./rig { Attitude, Rate, Rig, face_down, face_up, upright }
 
 test "a finger on the screen hides no gesture, and nor does the lock" (rate: Rate) {
   var rig = Rig(face_up, rate)
@@ -25,4 +25,15 @@ test "nor does a tap in the middle of one" {
   }
 
   expect rig.gestures == [:lift, :flip]
+}
+
+test "saying again and again that there are no fingers doesn't hold the screen" {
+  var rig = Rig(upright(0.0))
+  rig.turn_to(upright(90.0))
+  for _ in 0..50 {
+    rig.tracker.set_touches(0)
+    rig.hold(20ms)
+  }
+
+  expect rig.turns == [:landscape_left]
 }
