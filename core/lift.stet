@@ -36,11 +36,12 @@ pub fn Lift.follow(edit self, reading: Reading, is_agitated: Bool) -> Bool {
   }
 
   @look.follow(reading.up(), look_drift, reading.elapsed)
+  since = @since_rest else return false
 
   // Gravity lags, so only the sample shows that the screen has gone on to face away.
   is_still_there = is_in_view(reading.acceleration) and not may_be_flat(reading)
   is_looked_at = @look.duration >= look_time and is_still_there and not is_agitated
-  is_lift = is_looked_at and @since_rest is some(since) and since <= time_allowed
+  is_lift = is_looked_at and since <= time_allowed
   if is_lift { @since_rest = none }
   is_lift
 }
