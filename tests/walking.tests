@@ -99,3 +99,9 @@ test "raising a device that's being carried flat isn't" (rate: Rate) {
   rig.hold(2s)
   expect rig.gestures == []
 }
+
+test "nor is walking off with a bag that it was lying in" {
+  var rig = Rig(Attitude { incline: 15.0 })
+  rig.walk(each(in_pocket, Gait { ..walk, swing: 25.0 }), 5s)
+  expect rig.gestures == []
+}
