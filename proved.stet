@@ -365,6 +365,23 @@ pub fn only_reports_a_real_lift(edit tracker: Tracker, samples: [Sample]) -> Boo
   true
 }
 
+// Returns false if a lift is ever reported less than 800 ms after gravity was flat. A flat device
+// that swings with each stride is back sooner than that.
+pub fn ignores_a_swing(edit tracker: Tracker, samples: [Sample]) -> Bool {
+  claim result
+
+  var flat_at: Duration? = none
+  for sample in samples {
+    update = tracker.add(sample) catch _ { continue }
+    if tracker.gravity() is some(gravity) and is_nearly_flat(gravity) { flat_at = sample.at }
+    if update.gesture == :lift and flat_at is some(flat) and sample.at - flat < 800ms {
+      return false
+    }
+  }
+
+  true
+}
+
 // Gravity has stayed within 0.3 m/s² of this value since then.
 data Rest { gravity: Vector, since: Duration }
 

@@ -8,6 +8,11 @@ import vectors { vec3 }
 // Samples per second, over the range that phones offer.
 pub type Rate = Int where 25 <= it <= 400
 
+// How far along a range a generated case is.
+pub type Percent = Int where 0 <= it <= 100
+
+pub fn between(low: F64, high: F64, part: Percent) -> F64 { low + (high - low) * F64(part) / 100.0 }
+
 // In degrees. `incline` is 0 face up, 90 upright and 180 face down. `roll` is how far the device is
 // turned counterclockwise from portrait.
 pub data Attitude { incline: F64, roll: F64 = 0.0 }

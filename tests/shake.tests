@@ -1,5 +1,5 @@
 import vectors { vec3 }
-import ./rig { Rate, Rig, face_up, upright, wave }
+import ./rig { Percent, Rate, Rig, face_up, upright, wave }
 
 const directions = [vec3(1.0, 0.0, 0.0), vec3(0.0, -1.0, 0.0), vec3(0.0, 0.6, 0.8)]
 
@@ -119,8 +119,6 @@ test "nor does one that rings at 8 Hz with a decay of up to 0.8 s" {
   rig.push(5s, seconds => vec3(40.0 * (-seconds / decay).exp() * wave(8.0, seconds), 0.0, 0.0))
   expect rig.gestures == [] and rig.turns == []
 }
-
-type Percent = Int where 0 <= it <= 100
 
 test "nor does any with a decay of up to 0.5 s, at four or more samples a swing" (
   rate: Rate,

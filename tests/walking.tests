@@ -1,6 +1,6 @@
 import motion { Vector }
 import vectors { vec3 }
-import ./rig { Attitude, Rate, Rig, face_down, face_up, upright, wave }
+import ./rig { Attitude, Percent, Rate, Rig, between, face_down, face_up, upright, wave }
 
 // `bounce` and `heel` are in m/s², and `swing` is how many degrees the device rocks each way.
 data Gait { steps_per_second: F64, bounce: F64, heel: F64, swing: F64 }
@@ -60,6 +60,27 @@ test "nor is any way of carrying it, with samples that are evenly spaced or not"
   // A device that's carried near the edge of an orientation may sway into it, but never back.
   expect rig.turns.size <= 1
   if attitude.incline <= 20.0 or attitude.incline >= 160.0 { expect rig.turns == [] }
+}
+
+test "nor is any gait that swings it by up to 25°, from any pose" (
+  rate: Rate,
+  pace: Percent,
+  bounce: Percent,
+  heel: Percent,
+  roll: Percent,
+) {
+  gait = Gait {
+    steps_per_second: between(1.4, 2.3, pace),
+    bounce: between(1.0, 5.0, bounce),
+    heel: between(0.0, 14.0, heel),
+    swing: each(12.0, 25.0),
+  }
+
+  incline = each(0.0, 15.0, 19.0, 45.0, 90.0, 135.0, 165.0)
+  var rig = Rig(Attitude { incline, roll: between(0.0, 360.0, roll) }, rate)
+  rig.walk(gait, 4s)
+  rig.hold(1s)
+  expect rig.gestures == [] and rig.turns.size <= 1
 }
 
 test "the screen still turns during a walk" (rate: Rate) {
