@@ -372,6 +372,12 @@ pub fn ignores_a_swing(edit tracker: Tracker, samples: [Sample]) -> Bool {
 
   var flat_at: Duration? = none
   for sample in samples {
+    invariant if flat_at is some(flat) {
+      tracker.latest_time() is some(now)
+        and flat <= now
+        and tracker.lift_state().since_flat <= now - flat
+    }
+
     update = tracker.add(sample) catch _ { continue }
     if tracker.gravity() is some(gravity) and is_nearly_flat(gravity) { flat_at = sample.at }
     if update.gesture == :lift and flat_at is some(flat) and sample.at - flat < 800ms {

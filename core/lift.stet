@@ -11,6 +11,9 @@ const rest_drift = 0.3
 
 const time_allowed = 3s
 
+// A flat device that swings as it's carried comes back within half a stride, or 0.7 s at a stroll.
+const longest_swing = 800ms
+
 // The drift is in radians. It's 10°, so a flip that passes through the pose doesn't count.
 const look_time = 300ms
 const look_drift = 0.175
@@ -18,6 +21,7 @@ const look_drift = 0.175
 pub type Lift {
   pub readonly rest: Steady = Steady.new(),
   pub readonly look: Steady = Steady.new(),
+  pub readonly since_flat: Duration = 0s,
 
   // It's none until the device has lain still, and again after each lift.
   pub readonly since_rest: Duration? = none,
@@ -28,6 +32,7 @@ pub fn Lift.new() -> Lift { Lift {} }
 // Returns true at the one sample where a lift is recognized.
 pub fn Lift.follow(edit self, reading: Reading, is_agitated: Bool) -> Bool {
   if edit @since_rest is some(since) { since += reading.elapsed }
+  @since_flat = if is_flat(reading.gravity) { 0s } else { @since_flat + reading.elapsed }
   @rest.follow(reading.gravity, rest_drift, reading.elapsed)
   if is_flat(reading.gravity) and @rest.duration >= rest_time { @since_rest = 0s }
   if not is_raised(reading.gravity) or not is_in_view(reading.gravity) {
@@ -35,13 +40,14 @@ pub fn Lift.follow(edit self, reading: Reading, is_agitated: Bool) -> Bool {
     return false
   }
 
-  @look.follow(reading.up(), look_drift, reading.elapsed)
+  // One steady look is enough, so that waiting out a swing doesn't call for another.
+  if @look.duration < look_time { @look.follow(reading.up(), look_drift, reading.elapsed) }
   since = @since_rest else return false
 
   // Gravity lags, so only the sample shows that the screen has gone on to face away.
   is_still_there = is_in_view(reading.acceleration) and not may_be_flat(reading)
   is_looked_at = @look.duration >= look_time and is_still_there and not is_agitated
-  is_lift = is_looked_at and since <= time_allowed
+  is_lift = is_looked_at and @since_flat >= longest_swing and since <= time_allowed
   if is_lift { @since_rest = none }
   is_lift
 }

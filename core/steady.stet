@@ -3,6 +3,7 @@
 import ./gravity { Vector }
 
 pub type Steady { pub readonly anchor: Vector? = none, pub readonly duration: Duration = 0s }
+  claim if @anchor is none { @duration == 0s }
 
 pub fn Steady.new() -> Steady { Steady {} }
 

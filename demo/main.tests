@@ -8,7 +8,7 @@ test "the demo tells its story" {
     It lies on a table.
        0.00 s  screen: portrait
     You pick it up.
-       2.22 s  gesture: lift
+       2.38 s  gesture: lift
     You walk along.
     You turn it sideways, with a thumb on the screen.
     You lift your thumb.
