@@ -58,3 +58,32 @@ test "a device that's really raised is still turned and lifted" (rate: Rate) {
   rig.play(2s, _ => Attitude { incline, roll: 90.0 }.gravity() * gain)
   expect rig.turns == [:landscape_left] and rig.gestures == [:lift]
 }
+
+// The user locked it in portrait, and it's yet to go back there from a landscape-only screen.
+fn Rig.owe_a_turn(edit self) {
+  @tracker.lock()
+  @tracker.allow([:landscape_left])
+  @tracker.allow([:landscape_left, :portrait])
+}
+
+test "a device at 12° stays put when a braking car rocks on its springs" {
+  var rig = Rig(Attitude { incline: 12.0, roll: 90.0 })
+  sky = rig.attitude.gravity() / 9.81
+  rig.push(3s, seconds => level_push(12.0, 0, 0.25) + sky * 1.5 * wave(1.5, seconds))
+  expect rig.turns == [] and rig.gestures == []
+}
+
+test "a level device stays put when a braking car drops into a pothole" {
+  var rig = Rig(face_up)
+  rig.push(1s, _ => level_push(0.0, 0, 0.5))
+  rig.push(150ms, _ => level_push(0.0, 0, 0.5) - vec3(0.0, 0.0, 2.5))
+  rig.push(150ms, _ => level_push(0.0, 0, 0.5) + vec3(0.0, 0.0, 2.5))
+  expect rig.turns == [] and rig.gestures == []
+}
+
+test "a locked screen doesn't go back to the user's choice while it lies in a braking car" {
+  var rig = Rig(face_up)
+  rig.owe_a_turn()
+  rig.push(3s, seconds => level_push(0.0, 0, 0.37) + vec3(0.0, 0.0, 1.5 * wave(1.5, seconds)))
+  expect rig.turns == []
+}
