@@ -2,7 +2,7 @@
 
 import motion { Sample, Tracker, Vector }
 import vectors { vec3 }
-import ./rig { Attitude, Rate, Rig, face_up, wave }
+import ./rig { Attitude, Percent, Rate, Rig, between, face_up, wave }
 
 type Heading = Int where 0 <= it < 360
 
@@ -59,13 +59,6 @@ test "a device that's really raised is still turned and lifted" (rate: Rate) {
   expect rig.turns == [:landscape_left] and rig.gestures == [:lift]
 }
 
-// The user locked it in portrait, and it's yet to go back there from a landscape-only screen.
-fn Rig.owe_a_turn(edit self) {
-  @tracker.lock()
-  @tracker.allow([:landscape_left])
-  @tracker.allow([:landscape_left, :portrait])
-}
-
 test "a device at 12° stays put when a braking car rocks on its springs" {
   var rig = Rig(Attitude { incline: 12.0, roll: 90.0 })
   sky = rig.attitude.gravity() / 9.81
@@ -86,4 +79,23 @@ test "a locked screen doesn't go back to the user's choice while it lies in a br
   rig.owe_a_turn()
   rig.push(3s, seconds => level_push(0.0, 0, 0.37) + vec3(0.0, 0.0, 1.5 * wave(1.5, seconds)))
   expect rig.turns == []
+}
+
+test "nor does any screen at up to 17° and 0.7 g, however the car bounces from 1 Hz up" (
+  rate: Rate,
+  heading: Heading,
+  force: Percent,
+  phase: Percent,
+  is_locked: Bool,
+) {
+  incline = each(0.0, 12.0, 17.0, 163.0)
+  hertz = each(1.0, 1.5, 3.0, 11.0)
+  var rig = Rig(Attitude { incline, roll: 90.0 }, rate)
+  if is_locked { rig.owe_a_turn() }
+  sky = rig.attitude.gravity() / 9.81
+  push = level_push(incline, heading, between(0.1, 0.7, force))
+  lead = between(0.0, 1.0 / hertz, phase)
+  rig.push(3s, seconds => push + sky * 1.5 * wave(hertz, seconds + lead))
+  rig.hold(1s)
+  expect rig.turns == [] and rig.gestures == []
 }

@@ -89,3 +89,10 @@ pub fn Rig.turn_to(edit self, target: Attitude, duration: Duration = 400ms) {
 pub fn Rig.shake(edit self, duration: Duration) {
   @push(duration, seconds => vec3(22.0 * wave(4.0, seconds), 0.0, 0.0))
 }
+
+// Locks the screen, and leaves it waiting to go back to the user's choice from another orientation.
+pub fn Rig.owe_a_turn(edit self) {
+  @tracker.lock()
+  @tracker.allow([if @tracker.orientation() == :portrait { :landscape_left } else { :portrait }])
+  @tracker.allow(Orientation.all)
+}

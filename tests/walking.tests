@@ -83,6 +83,18 @@ test "nor is any gait that swings it by up to 25°, from any pose" (
   expect rig.gestures == [] and rig.turns.size <= 1
 }
 
+test "a locked screen that owes a turn waits while it's carried nearly flat" (
+  rate: Rate,
+  tip: Percent,
+) {
+  gait = each(stroll, walk, hurry)
+  incline = between(0.0, 20.0 - gait.swing, tip)
+  var rig = Rig(Attitude { incline: each(incline, 180.0 - incline) }, rate)
+  rig.owe_a_turn()
+  rig.walk(gait, 5s)
+  expect rig.turns == []
+}
+
 test "the screen still turns during a walk" (rate: Rate) {
   var rig = Rig(Attitude { incline: each(35.0, 50.0, 90.0) }, rate)
   gait = each(stroll, walk, hurry)
