@@ -3,7 +3,8 @@
 ## Open questions
 - **What if a new screen doesn't allow the current orientation, while the device is flat, shaken or touched?** SPEC.md says that the orientation never changes then, but a landscape-only game that's opened on a table would stay in portrait for good. So `allow` switches at once, and only if it has to. It's the one exception to rule 1.
 - **What is a lift?** SPEC.md doesn't say. Here it's picking up a device that was lying still, and tilting it to be looked at. Raising it while it stays level isn't one, since an elevator does the same.
-- **Is a strong, slightly tilted reading a braking car, or a sensor that reads high?** One reading can't tell. SPEC.md says "never" of a flat device, so it's taken for a push. The cost is that a sensor that reads 2% high has to be raised 33° for a turn or a lift, in place of 25°, and one that reads 5% high 39°.
+- **Is a strong, slightly tilted reading a braking car, or a sensor that reads high?** One reading can't tell. SPEC.md says "never" of a flat device, so it's taken for a push. The cost is that a sensor that reads 2% high has to be raised 33° for a turn or a lift, in place of 25°, and one that reads 5% high 39°. One that reads low hides a push: at 5% low, a device at 12° may turn in a car. Learning the sensor's scale at rest would mend both, but a long push or an elevator would mislead it.
+- **Is a bouncing, slightly tilted reading a walker, or a braking car on a rough road?** They only differ on average, so the tracker waits. The cost is that a device that's held at 25° to 35° on a walk may take a few seconds to turn, or not turn until the walker stops, and its lift may be missed. `deepest_dip` in core/clearance.stet moves the line.
 - **When does a bump that rings become a shake?** To the sensor, slowly fading ringing is a shake. SPEC.md says that a bump "never" counts, so the line is drawn against the shake: one that's fading fast by its fourth stroke, and is over within a second, may be missed. Ringing that outlasts the limit in README.md still counts. `strength_kept` in core/shake.stet moves the line.
 
 ## Rules that must always hold
@@ -16,7 +17,7 @@
 7. Ordinary walking isn't a shake, a flip, a lift or a turn.
 
 ## Other rules
-- "Nearly flat" is within 20° of level, face up or down. It's also whenever a whole 1 g points within 20° of straight through the screen, which is what such a device reads when it's pushed level.
+- "Nearly flat" is within 20° of level, face up or down. It's also whenever a whole 1 g points within 20° of straight through the screen, which is what such a device reads when it's pushed level. It stays so through a dip in the road, for up to 0.5 s.
 - "Being shaken" begins at the first movement of 8 m/s², before a shake is recognized, and lasts 0.35 s past the latest. Flips and lifts wait for that too.
 - So a hard run holds the screen still, and a shake that runs straight into one doesn't end until the run does.
 - Reversals less than 40 ms apart are a rattle, and ones more than 350 ms apart are separate moves. Neither is a shake.
@@ -24,7 +25,7 @@
 - Touches have no timestamps, and count in the order of the calls. They hold the screen, but don't stop gestures.
 - Samples may share a timestamp. After a gap of more than half a second, a turn, flip or lift that was under way is forgotten. A shake carries on across any gap until the device is seen to be calm, and one sample shows at most 0.2 s of calm.
 - When `allow` has to turn the screen, it takes the first of these that's allowed: the locked orientation, the way the device is held, and the first in the list.
-- A locked screen goes back to the user's choice once that's allowed again.
+- A locked screen goes back to the user's choice once that's allowed again, and the device isn't flat, shaken or touched.
 - A suggestion stays through a touch. It's withdrawn when the device is laid flat or settles another way.
 - After a flip, the screen has to be in view again before the next. After a lift, the device has to lie still again.
 - The neutral pose belongs to the device, and doesn't move when the screen turns. Tilt follows gravity, so it lags by about 0.2 s, and there's none in a fall.

@@ -8,10 +8,11 @@ pub module
 must not panic
 
 import vectors { vec3 }
+import ./core/clearance { Clearance }
 import ./core/flip { Flip }
 import ./core/gravity { Reading }
 import ./core/lift { Lift }
-import ./core/pose { is_flat, is_weightless, may_be_flat }
+import ./core/pose { is_flat, is_weightless }
 import ./core/screen { Screen }
 import ./core/settling { Settling }
 import ./core/shake { Shake }
@@ -74,6 +75,7 @@ pub type Tracker {
   touches: Size = 0,
   neutral: Vector = vec3(0.0, 0.0, 1.0),  // A unit vector.
   latest: Latest? = none,
+  clearance: Clearance = Clearance.new(),
   settling: Settling = Settling.new(),
   shake: Shake = Shake.new(),
   flip: Flip = Flip.new(),
@@ -125,8 +127,9 @@ pub fn Tracker.add(edit self, sample: Sample) -> Update fails BadSample {
   if @latest is some(latest) and sample.at < latest.at { fail :out_of_order }
 
   reading = @read(sample)
-  gesture = @recognize(reading)
-  @rotate(reading)
+  is_off_level = @clearance.follow(reading)
+  gesture = @recognize(reading, is_off_level)
+  @rotate(reading, is_off_level)
   Update { orientation: @orientation(), gesture, suggestion: @suggestion() }
 }
 
@@ -141,24 +144,24 @@ fn Tracker.read(edit self, sample: Sample) -> Reading {
   reading
 }
 
-fn Tracker.recognize(edit self, reading: Reading) -> Gesture? {
+fn Tracker.recognize(edit self, reading: Reading, is_off_level: Bool) -> Gesture? {
   // No shake is taken for a flip or a lift.
   claim if @shake.is_agitated() { result is none or result == :shake }
 
   is_shake = @shake.follow(reading.movement(), reading.elapsed)
   is_flip = @flip.follow(reading, @shake.is_agitated())
-  is_lift = @lift.follow(reading, @shake.is_agitated())
+  is_lift = @lift.follow(reading, is_off_level, @shake.is_agitated())
 
   // No two can come together, so choosing one loses nothing.
   prove not (is_shake and is_flip) and not (is_shake and is_lift) and not (is_flip and is_lift)
   if is_shake { :shake } else if is_flip { :flip } else if is_lift { :lift } else { none }
 }
 
-fn Tracker.rotate(edit self, reading: Reading) {
+fn Tracker.rotate(edit self, reading: Reading, is_off_level: Bool) {
   if is_flat(reading.gravity) { @screen.lay_flat() }
   if @touches > 0 { return }
   settled = @settling.follow(reading)
-  if not may_be_flat(reading) and not @shake.is_agitated() { @screen.follow(settled) }
+  if is_off_level and not @shake.is_agitated() { @screen.follow(settled) }
 }
 
 // Says how many fingers are on the screen. Call it whenever that changes. After a touch, the device
@@ -227,6 +230,7 @@ pub fn Tracker.restart(edit self) {
   claim @is_shaking() == (old self).is_shaking()
 
   @latest = none
+  @clearance = Clearance.new()
   @settling = Settling.new()
   @shake.interrupt()
   @flip = Flip.new()
@@ -288,6 +292,7 @@ internal spec fn Tracker.lift_state(self) -> Lift { @lift }
 // Whether two trackers agree on all that gestures are recognized from.
 internal spec fn Tracker.senses_like(self, other: Tracker) -> Bool {
   identical(@latest, other.latest)
+    and identical(@clearance, other.clearance)
     and identical(@shake, other.shake)
     and identical(@flip, other.flip)
     and identical(@lift, other.lift)

@@ -1,7 +1,7 @@
 // Recognizes a lift: the device was lying still, and has just been raised to be looked at.
 
 import ./gravity { Reading }
-import ./pose { is_flat, is_in_view, is_raised, may_be_flat }
+import ./pose { is_flat, is_in_view, is_raised }
 import ./steady { Steady }
 
 // The drift is in m/s². It's less than the gentlest walk, so a device that's carried flat isn't
@@ -30,7 +30,7 @@ pub type Lift {
 pub fn Lift.new() -> Lift { Lift {} }
 
 // Returns true at the one sample where a lift is recognized.
-pub fn Lift.follow(edit self, reading: Reading, is_agitated: Bool) -> Bool {
+pub fn Lift.follow(edit self, reading: Reading, is_off_level: Bool, is_agitated: Bool) -> Bool {
   if edit @since_rest is some(since) { since += reading.elapsed }
   @since_flat = if is_flat(reading.gravity) { 0s } else { @since_flat + reading.elapsed }
   @rest.follow(reading.gravity, rest_drift, reading.elapsed)
@@ -45,7 +45,7 @@ pub fn Lift.follow(edit self, reading: Reading, is_agitated: Bool) -> Bool {
   since = @since_rest else return false
 
   // Gravity lags, so only the sample shows that the screen has gone on to face away.
-  is_still_there = is_in_view(reading.acceleration) and not may_be_flat(reading)
+  is_still_there = is_in_view(reading.acceleration) and is_off_level
   is_looked_at = @look.duration >= look_time and is_still_there and not is_agitated
   is_lift = is_looked_at and @since_flat >= longest_swing and since <= time_allowed
   if is_lift { @since_rest = none }

@@ -1,6 +1,6 @@
 // What an acceleration says about how the device is held.
 
-import ./gravity { Reading, Vector, standard_gravity }
+import ./gravity { Vector, standard_gravity }
 
 // In landscape_left the device's top edge points to its user's left, and in landscape_right to
 // their right.
@@ -21,18 +21,15 @@ pub fn is_flat(acceleration: Vector) -> Bool {
   along_screen_squared(acceleration) <= tan_20_squared * squared(acceleration.z)
 }
 
-// Whether the device is flat, or might be. Gravity lags when it's laid down, and the sample jumps
-// about when it vibrates, so either one is enough.
-pub fn may_be_flat(reading: Reading) -> Bool {
-  suggests_flat(reading.gravity) or suggests_flat(reading.acceleration)
-}
-
 // A flat device that's slid along a table or braked in a car seems to tilt, but it still reads a
 // whole 1 g toward the sky, which is somewhere within 20° of straight through its screen.
-fn suggests_flat(acceleration: Vector) -> Bool {
-  most_toward_sky =
-    cos_20 * acceleration.z.abs() + sin_20 * along_screen_squared(acceleration).sqrt()
-  is_flat(acceleration) or most_toward_sky >= standard_gravity
+pub fn suggests_flat(acceleration: Vector) -> Bool {
+  is_flat(acceleration) or most_toward_sky(acceleration) >= standard_gravity
+}
+
+// The most of it that lies along any direction 20° from straight through the screen.
+pub fn most_toward_sky(acceleration: Vector) -> F64 {
+  cos_20 * acceleration.z.abs() + sin_20 * along_screen_squared(acceleration).sqrt()
 }
 
 pub fn is_face_down(acceleration: Vector) -> Bool {
