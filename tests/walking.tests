@@ -138,3 +138,13 @@ test "nor is walking off with a bag that it was lying in" {
   rig.walk(each(in_pocket, Gait { ..walk, swing: 25.0 }), 5s)
   expect rig.gestures == []
 }
+
+test "one bump between two heavy steps isn't a shake" {
+  var rig = Rig(upright(0.0), 100)
+  rig.play(3s, seconds => {
+    knock = if 1.37 < seconds < 1.52 { -20.0 * wave(10.0, seconds - 1.37) } else { 0.0 }
+    in_pocket.acceleration(upright(0.0), seconds) + vec3(0.0, knock, 0.0)
+  })
+
+  expect rig.gestures == []
+}
