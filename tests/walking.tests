@@ -148,3 +148,25 @@ test "one bump between two heavy steps isn't a shake" {
 
   expect rig.gestures == []
 }
+
+test "nor is any bump of up to 0.2 s, wherever in a stride it comes" (
+  rate: Rate,
+  force: Percent,
+  pace: Percent,
+  length: Percent,
+  slant: Percent,
+) {
+  gait = each(in_pocket, jog)
+  start = 0.6 + F64(each(0..10)) / 10.0 / gait.steps_per_second
+  end = start + between(0.2, 0.05, length)
+  hertz = between(12.0, 3.0, pace)
+  angle = between(0.0, 360.0, slant).to_radians()
+  knock = vec3(0.0, -angle.cos(), angle.sin()) * between(20.0, 60.0, force)
+  var rig = Rig(upright(0.0), rate)
+  rig.play(2s, seconds => {
+    share = if start < seconds < end { wave(hertz, seconds - start) } else { 0.0 }
+    gait.acceleration(upright(0.0), seconds) + knock * share
+  })
+
+  expect rig.gestures == []
+}
