@@ -24,6 +24,10 @@ const longest_stroke = 350ms
 const strokes_needed = 4
 const time_needed = 400ms
 
+// A heavy step is a stroke too, so one on each side of a bump would make it seem to last. The
+// strokes between the first and the latest have to last this long by themselves.
+const middle_time_needed = 200ms
+
 // Something springy rings for longer, but dies away. So a stroke only completes a shake if it has
 // this share of the strength of every recent movement.
 const strength_kept = 0.7
@@ -43,6 +47,11 @@ pub data Run {
   strokes: StrokeCount = 1,
   duration: Duration = 0s,
   since_stroke: Duration = 0s,
+
+  // Times since the run began. Its middle is every stroke but the first and the latest.
+  middle_began: Duration = 0s,
+  middle_ended: Duration = 0s,
+  stroke_ended: Duration = 0s,
 }
 
 pub type StrokeCount = Int where 1 <= it <= strokes_needed
@@ -93,17 +102,30 @@ fn next_run(previous: Run?, movement: Vector, elapsed: Duration) -> Run? {
   run.since_stroke += elapsed
   run.peak.follow(strength, elapsed)
   if run.since_stroke > longest_stroke { return fresh }
+  if not is_stroke { return run }
 
   // A turn of 120° or more is a reversal, so shaking in circles counts too.
-  is_reversal = is_stroke and direction.dot(run.direction) <= -0.5
-  if not is_reversal { return run }
-  if run.since_stroke < shortest_stroke { return fresh }
-  Run { ..run, direction, strokes: min(run.strokes + 1, strokes_needed), since_stroke: 0s }
+  if direction.dot(run.direction) <= -0.5 {
+    if run.since_stroke < shortest_stroke { return fresh }
+    run.reverse(direction)
+  }
+
+  // A step that comes at a slant isn't part of the stroke before it.
+  if direction.dot(run.direction) > 0.0 { run.stroke_ended = run.duration }
+  run
+}
+
+fn Run.reverse(edit self, direction: Vector) {
+  if @strokes == 1 { @middle_began = @duration } else { @middle_ended = @stroke_ended }
+  @direction = direction
+  @strokes = min(@strokes + 1, strokes_needed)
+  @since_stroke = 0s
 }
 
 fn Run.is_completed_by(self, movement: Vector) -> Bool {
   @strokes == strokes_needed
     and @duration >= time_needed
+    and @middle_ended - @middle_began >= middle_time_needed
     and movement.length() >= stroke_strength
     and @peak.is_at_most(movement.length() / strength_kept)
 }

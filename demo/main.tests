@@ -14,7 +14,7 @@ test "the demo tells its story" {
     You lift your thumb.
        6.30 s  screen: landscape_left
     You shake it.
-       7.94 s  gesture: shake
+       8.04 s  gesture: shake
     You lock rotation, and turn it upright.
        9.90 s  suggest: portrait
     You accept the suggestion.

@@ -187,6 +187,15 @@ test "a shake is four strokes of 12 m/s² over 0.4 s, from 40 to 350 ms apart" {
   expect rig.gestures == List.filled(shakes, :shake)
 }
 
+test "the strokes between the first and the last have to last 0.2 s" {
+  (middle, shakes) = each((195ms, 0), (200ms, 1))
+  var rig = Rig(upright(0.0), 200)
+  rig.jab(2)
+  rig.hold(middle - 5ms)
+  rig.jab(2)
+  expect rig.gestures == List.filled(shakes, :shake)
+}
+
 test "a stroke has to turn 120° from the one before" {
   (degrees, shakes) = each((115.0, 0), (125.0, 1))
   var rig = Rig(upright(0.0), 200)
