@@ -104,3 +104,11 @@ test "a screen is in view until it leans forward by 10°" (rate: Rate) {
   rig.hold(2s)
   expect rig.gestures == List.filled(flips, :flip)
 }
+
+test "putting it face down straight after a long shake is a flip" {
+  var rig = Rig(upright(0.0))
+  rig.shake(2s)
+  rig.turn_to(face_down)
+  rig.hold(2s)
+  expect rig.gestures == [:shake, :flip]
+}
