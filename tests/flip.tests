@@ -1,5 +1,5 @@
 import vectors { vec3 }
-import ./rig { Attitude, Rate, Rig, face_down, face_up, upright, wave }
+import ./rig { Attitude, Percent, Rate, Rig, between, face_down, face_up, upright, wave }
 
 test "turning the device face down is one flip, and doesn't turn the screen" (rate: Rate) {
   var rig = Rig(Attitude { incline: 0.0, roll: 90.0 }, rate)
@@ -111,4 +111,28 @@ test "putting it face down straight after a long shake is a flip" {
   rig.turn_to(face_down)
   rig.hold(2s)
   expect rig.gestures == [:shake, :flip]
+}
+
+test "however it was moved about, it's a flip just when the screen was in view" (
+  rate: Rate,
+  pace: Percent,
+  force: Percent,
+) {
+  (attitude, flips) = each((face_up, 1), (upright(0.0), 1), (face_down, 0))
+  (along, across) = each(
+    (vec3(1.0, 0.0, 0.0), vec3(0.0, 0.0, 0.0)),
+    (vec3(0.0, 0.0, 1.0), vec3(0.0, 0.0, 0.0)),
+    (vec3(1.0, 0.0, 0.0), vec3(0.0, 1.0, 0.0)),
+  )
+
+  hertz = between(2.0, 6.0, pace)
+  strength = between(10.0, 80.0, force)
+  var rig = Rig(attitude, rate)
+  rig.push(4s, seconds => {
+    (along * wave(hertz, seconds) + across * wave(hertz, seconds + 0.25 / hertz)) * strength
+  })
+
+  rig.turn_to(face_down)
+  rig.hold(2s)
+  expect rig.gestures.count(gesture => gesture == :flip) == flips
 }
