@@ -28,5 +28,6 @@
 - When `allow` has to turn the screen, it takes the first of these that's allowed: the locked orientation, the way the device is held, and the first in the list.
 - A locked screen goes back to the user's choice once that's allowed again, and the device isn't flat, shaken or touched.
 - A suggestion stays through a touch. It's withdrawn when the device is laid flat or settles another way.
+- A screen stays in view through a shake, but only comes into view while the device isn't being shaken. The 0.35 s after the first sample, a gap or a `restart` count as shaken.
 - After a flip, the screen has to be in view again before the next. After a lift, the device has to lie still again.
 - The neutral pose belongs to the device, and doesn't move when the screen turns. Tilt follows gravity, so it lags by about 0.2 s, and there's none in a fall.

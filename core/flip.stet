@@ -7,6 +7,9 @@ import ./steady { Steady }
 // A device that's been face down for longer, as in a bag, isn't flipped by coming to rest.
 const time_allowed = 3s
 
+// A stroke of a shake doesn't throw gravity out of view for longer than this.
+const longest_throw = 500ms
+
 const rest_time = 300ms
 
 // In m/s². It's loose because people flip a device to silence it, while it's still vibrating.
@@ -24,8 +27,9 @@ pub fn Flip.new() -> Flip { Flip {} }
 pub fn Flip.follow(edit self, reading: Reading, is_agitated: Bool) -> Bool {
   if edit @since_in_view is some(since) { since += reading.elapsed }
 
-  // A hard shake throws gravity about, so it mustn't count as a look at the screen.
-  if is_in_view(reading.gravity) and not is_agitated { @since_in_view = 0s }
+  // A hard shake throws gravity about, so it may carry on a look at the screen, but not begin one.
+  was_in_view = @since_in_view is some(since) and since <= longest_throw
+  if is_in_view(reading.gravity) and (was_in_view or not is_agitated) { @since_in_view = 0s }
   if not is_face_down(reading.gravity) {
     @rest = Steady.new()
     return false
