@@ -37,9 +37,10 @@ pub fn stays_put_when_moved_hard(edit tracker: Tracker, sample: Sample) -> Bool 
 }
 
 // A sample within 22.5° of a boundary is outside every orientation, so a wobble there does nothing.
+// That angle is in the screen's plane, so it only limits a wobble because the sample is raised too.
 pub fn only_turns_well_past_a_boundary(edit tracker: Tracker, sample: Sample) -> Bool {
   claim if result and tracker.locked_to() is none {
-    is_held_in(tracker.orientation(), sample.acceleration)
+    is_held_in(tracker.orientation(), sample.acceleration) and is_raised(sample.acceleration)
   }
 
   turns(edit tracker, sample)

@@ -44,6 +44,20 @@ test "wobbling around a boundary leaves the screen as it was" (rate: Rate) {
   expect rig.turns == []
 }
 
+test "so does rocking across one, though a device that's held low has less room" (rate: Rate) {
+  (incline, degrees) = each((24.0, 8.5), (30.0, 10.0), (45.0, 15.0), (90.0, 21.0))
+  hertz = each(0.1, 0.5)
+  var rig = Rig(Attitude { incline, roll: 45.0 }, rate)
+  middle = rig.attitude.gravity()
+  across = upright(135.0).gravity()
+  rig.play(10s, seconds => {
+    angle = (degrees * wave(hertz, seconds)).to_radians()
+    middle * angle.cos() + across * angle.sin()
+  })
+
+  expect rig.turns == []
+}
+
 test "it stays put on a table, however it's spun" (rate: Rate) {
   incline = each(0.0, 19.0, 161.0, 180.0)
   var rig = Rig(upright(90.0), rate)
