@@ -5,8 +5,9 @@
 - **What is a lift?** SPEC.md doesn't say. Here it's picking up a device that was lying still, and tilting it to be looked at. Raising it while it stays level isn't one, since an elevator does the same.
 - **Is a strong, slightly tilted reading a braking car, or a sensor that reads high?** One reading can't tell. SPEC.md says "never" of a flat device, so it's taken for a push. The cost is that a sensor that reads 2% high has to be raised 33° for a turn or a lift, in place of 25°, and one that reads 5% high 39°. One that reads low hides a push: at 5% low, a device at 12° may turn in a car. Learning the sensor's scale at rest would mend both, but a long push or an elevator would mislead it.
 - **Is a bouncing, slightly tilted reading a walker, or a braking car on a rough road?** They only differ on average, so the tracker waits. The cost is that a device that's held at 25° to 35° on a walk may take a few seconds to turn, or not turn until the walker stops, and its lift may be missed. `deepest_dip` in core/clearance.stet moves the line.
-- **When does a bump that rings become a shake?** To the sensor, slowly fading ringing is a shake. SPEC.md says that a bump "never" counts, so the line is drawn against the shake: one that's fading fast by its fourth stroke, and is over within a second, may be missed. Ringing that outlasts the limit in README.md still counts. `strength_kept` in core/shake.stet moves the line.
+- **When does a bump that rings become a shake?** To the sensor, slowly fading ringing is a shake. SPEC.md says that a bump "never" counts, so the line is drawn against the shake: one that's fading fast by its fourth stroke, and is over within a second, may be missed. Ringing that outlasts the limits in README.md still counts, and those are tighter between heavy steps, or if the sensor clips it. `strength_kept` in core/shake.stet moves the line.
 - **How wide is a wobble?** SPEC.md doesn't say. The band around a boundary is 45° of twist, but a device that's held low crosses it with a much smaller rock from side to side: at 30° from level, a slow one of 15° each way turns the screen back and forth. A wider band there would make a low device harder to turn on purpose.
+- **Which way is `right` for someone who lies on their side?** If the neutral pose has a side edge within 26° of straight up, that edge dips whichever way the device moves. There, `right` grows as the screen turns to face the sky with the right edge on top, or the ground with it below. So two neutral poses on either side of 26° can swap `right` and `forward`, or reverse them. Following the dip all the way would make the directions erratic near straight up.
 
 ## Rules that must always hold
 1. My screen never turns while the device is nearly flat, being shaken or being touched.

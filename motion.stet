@@ -27,7 +27,7 @@ pub type Vector = gravity.Vector
 pub type Orientation = pose.Orientation
 
 // Two angles in degrees, as the user sees the screen. `right` grows as its right edge dips, and
-// `forward` as its top edge tips away.
+// `forward` as its top edge tips away. NOTES.md covers a neutral pose that's on its side.
 pub type Tilt = tilt.Tilt
 
 // 1 g, in m/s².
