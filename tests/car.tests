@@ -99,3 +99,14 @@ test "nor does any screen at up to 17° and 0.7 g, however the car bounces from 
   rig.hold(1s)
   expect rig.turns == [] and rig.gestures == []
 }
+
+test "having been upright is forgotten after a gap, or a few seconds of lying pushed" {
+  (lost, smooth) = each((1s, 0s), (0s, 4s))
+  var rig = Rig(Attitude { incline: 90.0 })
+  rig.now += lost
+  rig.attitude = Attitude { incline: 12.0, roll: 90.0 }
+  sky = rig.attitude.gravity() / 9.81
+  rig.push(smooth, _ => level_push(12.0, 0, 0.25))
+  rig.push(3s, seconds => level_push(12.0, 0, 0.25) + sky * 1.5 * wave(1.5, seconds))
+  expect rig.turns == []
+}

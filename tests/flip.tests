@@ -136,3 +136,13 @@ test "however it was moved about, it's a flip just when the screen was in view" 
   rig.hold(2s)
   expect rig.gestures.count(gesture => gesture == :flip) == flips
 }
+
+test "a shake doesn't bring back a look that was over" {
+  var rig = Rig(upright(0.0))
+  rig.turn_to(Attitude { incline: 140.0 })
+  rig.hold(1s)
+  rig.push(2s, seconds => vec3(0.0, 0.0, 80.0 * wave(3.0, seconds)))
+  rig.turn_to(face_down)
+  rig.hold(2s)
+  expect rig.gestures == [:shake]
+}
