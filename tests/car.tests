@@ -106,7 +106,8 @@ test "having been upright is forgotten after a gap, or a few seconds of lying pu
   rig.now += lost
   rig.attitude = Attitude { incline: 12.0, roll: 90.0 }
   sky = rig.attitude.gravity() / 9.81
+  lead = F64(each(0..5)) * 0.2
   rig.push(smooth, _ => level_push(12.0, 0, 0.25))
-  rig.push(3s, seconds => level_push(12.0, 0, 0.25) + sky * 1.5 * wave(1.5, seconds))
+  rig.push(3s, seconds => level_push(12.0, 0, 0.25) + sky * 1.5 * wave(1.0, seconds + lead))
   expect rig.turns == []
 }
