@@ -1,22 +1,20 @@
 # Notes
 
 ## Open questions
-- **What if a new screen doesn't allow the current orientation, while the device is flat, shaken or touched?** SPEC.md says that the orientation never changes then, but a landscape-only game that's opened on a table would stay in portrait for good. So `allow` switches at once, and only if it has to. It's the one exception to rule 1.
-- **What is a lift?** SPEC.md doesn't say. Here it's picking up a device that was lying still, and tilting it to be looked at. Raising it while it stays level isn't one, since an elevator does the same.
-- **Is a strong, slightly tilted reading a braking car, or a sensor that reads high?** One reading can't tell. SPEC.md says "never" of a flat device, so it's taken for a push. The cost is that a sensor that reads 2% high has to be raised 33° for a turn or a lift, in place of 25°, and one that reads 5% high 39°. One that reads low hides a push: at 5% low, a device at 12° may turn in a car. Learning the sensor's scale at rest would mend both, but a long push or an elevator would mislead it.
-- **Is a bouncing, slightly tilted reading a walker, or a braking car on a rough road?** They only differ on average, so the tracker waits. The cost is that a device that's held at 25° to 35° on a walk may take a few seconds to turn, or not turn until the walker stops, and its lift may be missed. `deepest_dip` in core/clearance.stet moves the line.
-- **When does a bump that rings become a shake?** To the sensor, slowly fading ringing is a shake. SPEC.md says that a bump "never" counts, so the line is drawn against the shake: one that's fading fast by its fourth stroke, and is over within a second, may be missed. Ringing that outlasts the limits in README.md still counts, and those are tighter between heavy steps, or if the sensor clips it. `strength_kept` in core/shake.stet moves the line.
-- **How wide is a wobble?** SPEC.md doesn't say. The band around a boundary is 45° of twist, but a device that's held low crosses it with a much smaller rock from side to side: at 30° from level, a slow one of 15° each way turns the screen back and forth. A wider band there would make a low device harder to turn on purpose.
-- **Which way is `right` for someone who lies on their side?** If the neutral pose has a side edge within 26° of straight up, that edge dips whichever way the device moves. There, `right` grows as the screen turns to face the sky with the right edge on top, or the ground with it below. So two neutral poses on either side of 26° can swap `right` and `forward`, or reverse them. Following the dip all the way would make the directions erratic near straight up.
+- **When `allow` has to turn the screen during a calibration, may it go by how the device is held?** The ticket says that `allow` works as usual, and also that nothing done with the device turns the screen. Here it does, since it's `allow` that turns the screen, and the prompts should be the right way up. That pose is forgotten when the calibration ends.
+- **Should a side be judged more loosely for a sensor that's far off?** Its 20° goes by raw samples, as the ticket says. So with offsets near 2 m/s² on every axis, a device that lies square can read more than 20° from its side, and has to be leaned before that side is taken.
 
 ## Rules that must always hold
-1. My screen never turns while the device is nearly flat, being shaken or being touched.
-2. My screen turns when I turn the device and hold it there, and wobbling around a boundary doesn't flip it back and forth.
+1. My screen never turns while the device is nearly flat, being shaken or being touched, unless a new screen forbids its orientation.
+2. Unless I'm calibrating, my screen turns when I turn the device and hold it there, and wobbling around a boundary doesn't flip it back and forth.
 3. My screen is never in an orientation that it doesn't allow.
 4. When I've locked rotation, turning the device only gets me a suggestion.
 5. One continuous shake is reported once.
 6. A single bump is never a shake.
 7. Ordinary walking isn't a shake, a flip, a lift or a turn.
+8. While I calibrate, nothing I do with the device turns the screen or counts as a gesture.
+9. A calibration that fails or is cancelled leaves my correction as it was.
+10. If I never calibrate or set a correction, every answer is as it was before there were corrections.
 
 ## Other rules
 - "Nearly flat" is within 20° of level, face up or down. It's also whenever a whole 1 g points within 20° of straight through the screen, which is what such a device reads when it's pushed level. It stays so through a dip in the road, for up to 0.5 s.
@@ -33,3 +31,28 @@
 - A screen stays in view through a shake, but only comes into view while the device isn't being shaken. The 0.35 s after the first sample, a gap or a `restart` count as shaken.
 - After a flip, the screen has to be in view again before the next. After a lift, the device has to lie still again.
 - The neutral pose belongs to the device, and doesn't move when the screen turns. Tilt follows gravity, so it lags by about 0.2 s, and there's none in a fall.
+
+### The correction
+- A sample is corrected by subtracting each axis's offset and dividing by its gain. Gains run from 0.8 to 1.2, and offsets from -2 to 2 m/s². Everything goes by corrected samples, except refusing one and calibrating. Only `set_correction` and a calibration that succeeds change the correction.
+- When the correction changes, a turn, flip or lift that was under way is forgotten. A shake and a suggestion carry on, and the change isn't movement. Setting the numbers that are already in use forgets nothing.
+- `set_correction` shows in gravity, movement and tilt at once. What a calibration finds can be read at once, and shows in them from the next sample.
+- A chosen neutral pose stays the same physical pose, within half a degree. If none was chosen, it's truly face up.
+- `gravity()` stops at 1.2 g. So a saved neutral pose that's that strong has lost its strength, and is taken to be 1 g under each later correction.
+
+### Calibrating
+- A side is taken at the first sample that ends a still second: every sample is within 0.5 m/s² of that second's first, and their mean is within 20° of the side. The mean is its reading, and the first stands. Any sample since the start can begin a second, but only one at a time of those that share a timestamp.
+- A gap or a `restart` begins the second again, and keeps the sides. Starting again discards them. Touches and refused samples make no difference.
+- At the sixth side, the new correction is the one that makes all six readings 1 g strong. If that's outside the limits, the calibration fails.
+- Setting a valid correction cancels a calibration, even if it's the one in use. Cancelling when none is running does nothing. How the last one ended can be read until the next starts.
+- There's no suggestion while it runs, and a locked screen that owes a turn waits until it's over.
+- Nothing done during it counts toward a later turn or gesture. A shake that goes on past its end is reported if it has enough strokes left, unless it was reported before the start.
+- After it ends, or the correction changes, a flip needs a fresh look at the screen: a sample that's in view, and within 15° of gravity.
+
+### Decided by the owner
+- **A screen that forbids the current orientation.** `allow` switches at once, even while the device is flat, shaken or touched, and only if it has to. Otherwise a landscape-only game that's opened on a table would stay in portrait for good.
+- **A lift** is picking up a device that was lying still, and tilting it to be looked at. Raising it while it stays level isn't one, since an elevator does the same.
+- **A strong, slightly tilted reading** is taken for a push, as in a braking car. The cost is that an uncorrected sensor that reads 2% high has to be raised 33° for a turn or a lift, in place of 25°, and one that reads 5% high 39°. One that reads low hides a push: at 5% low, a device at 12° may turn in a car. Calibrating mends both. The package never learns the sensor's scale by itself, since a long push or an elevator would mislead it.
+- **A bouncing, slightly tilted reading** may be a walker or a braking car on a rough road. They only differ on average, so the tracker waits. The cost is that a device that's held at 25° to 35° on a walk may take a few seconds to turn, or not turn until the walker stops, and its lift may be missed. `deepest_dip` in core/clearance.stet sets the line.
+- **A bump that rings.** The line is drawn against the shake: one that's fading fast by its fourth stroke, and is over within a second, may be missed. Ringing that outlasts the limits in README.md still counts, and those are tighter between heavy steps, or if the sensor clips it. `strength_kept` in core/shake.stet sets the line.
+- **A wobble's width.** The band around a boundary is 45° of twist. A device that's held low crosses it with a much smaller rock from side to side: at 30° from level, a slow one of 15° each way turns the screen back and forth. A wider band there would make a low device harder to turn on purpose.
+- **Tilt on one's side.** If the neutral pose has a side edge within 26° of straight up, `right` grows as the screen turns to face the sky with the right edge on top, or the ground with it below. So two neutral poses on either side of 26° can swap `right` and `forward`, or reverse them. Following the edge's dip all the way would make the directions erratic near straight up.
