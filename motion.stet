@@ -9,6 +9,7 @@ must not panic
 
 import vectors { vec3 }
 import ./core/clearance { Clearance }
+import ./core/correction { convert, is_within_limits }
 import ./core/flip { Flip }
 import ./core/gravity { Reading }
 import ./core/lift { Lift }
@@ -29,6 +30,10 @@ pub type Orientation = pose.Orientation
 // Two angles in degrees, as the user sees the screen. `right` grows as its right edge dips, and
 // `forward` as its top edge tips away. NOTES.md covers a neutral pose that's on its side.
 pub type Tilt = tilt.Tilt
+
+// A `gain` and an `offset` for each axis. A sample is corrected by subtracting the offset and
+// dividing by the gain. `Correction {}` changes nothing.
+pub type Correction = correction.Correction
 
 // 1 g, in m/s².
 pub const standard_gravity = gravity.standard_gravity
@@ -55,6 +60,8 @@ BadSample is Shown {
 
 pub type NothingAllowed = screen.NothingAllowed
 
+pub type BadCorrection = correction.BadCorrection
+
 pub data BadNeutral {}
 
 BadNeutral is Shown {
@@ -74,6 +81,7 @@ pub type Tracker {
   screen: Screen,
   touches: Size = 0,
   neutral: Vector = vec3(0.0, 0.0, 1.0),  // A unit vector.
+  correction: Correction = Correction {},
   latest: Latest? = none,
   clearance: Clearance = Clearance.new(),
   settling: Settling = Settling.new(),
@@ -89,12 +97,15 @@ pub type Tracker {
     @locked_to() == (old self).locked_to()
   }
   claim every pub method except [set_neutral] { identical(@neutral, old @neutral) }
+  claim every pub method except [set_correction] {
+    identical(@correction(), (old self).correction())
+  }
 
   // Only a sample says how the device is held.
   claim every pub method except [add] { @screen.held == old @screen.held }
 
   // No other call starts, ends or hides a gesture.
-  claim every pub method except [add, restart] { @senses_like(old self) }
+  claim every pub method except [add, restart, set_correction] { @senses_like(old self) }
 
 type Latest { at: Duration, reading: Reading }
 
@@ -135,9 +146,10 @@ pub fn Tracker.add(edit self, sample: Sample) -> Update fails BadSample {
 
 fn Tracker.read(edit self, sample: Sample) -> Reading {
   if @latest is some(latest) and sample.at - latest.at > max_sample_gap { @restart() }
+  acceleration = @correction.apply(sample.acceleration)
   reading = match @latest {
-    some(latest) => latest.reading.next(sample.acceleration, sample.at - latest.at)
-    none => Reading.first(sample.acceleration)
+    some(latest) => latest.reading.next(acceleration, sample.at - latest.at)
+    none => Reading.first(acceleration)
   }
 
   @latest = Latest { at: sample.at, reading }
@@ -225,6 +237,31 @@ pub fn Tracker.set_neutral(edit self, pose_gravity: Vector) fails BadNeutral {
   @neutral = pose_gravity / pose_gravity.length()
 }
 
+// Corrects the samples by numbers that `correction()` once returned. Gains run from 0.8 to 1.2, and
+// offsets from -2 to 2 m/s².
+pub fn Tracker.set_correction(edit self, new: Correction) fails BadCorrection {
+  claim if fails { identical(self, old self) } else { identical(@correction(), new) }
+
+  if not is_within_limits(new) { fail BadCorrection {} }
+  if new != @correction() { @forget_progress() }
+  @switch_to(new)
+}
+
+fn Tracker.switch_to(edit self, new: Correction) {
+  previous = replace(edit @correction, new)
+  if new != previous and edit @latest is some(latest) {
+    latest.reading = latest.reading.converted(vector => convert(vector, previous, new))
+  }
+}
+
+// Forgets a turn, a flip or a lift that's under way.
+fn Tracker.forget_progress(edit self) {
+  @clearance = Clearance.new()
+  @settling = Settling.new()
+  @flip.forget()
+  @lift = Lift.new()
+}
+
 // Forgets the samples so far, so that the next may have any time. Call it if your clock is reset.
 pub fn Tracker.restart(edit self) {
   claim @is_shaking() == (old self).is_shaking()
@@ -261,6 +298,9 @@ pub fn Tracker.suggestion(self) -> Orientation? {
 // Whether a shake has been reported, and is still going on.
 pub fn Tracker.is_shaking(self) -> Bool { @shake.is_shaking }
 
+// The six numbers to save, and pass to `set_correction` next time.
+pub fn Tracker.correction(self) -> Correction { @correction }
+
 // How far the device is from its neutral pose, or none before the first sample and in a fall.
 pub fn Tracker.tilt(self) -> Tilt? {
   reading = (try @latest).reading
@@ -268,7 +308,7 @@ pub fn Tracker.tilt(self) -> Tilt? {
   tilt.measure(@neutral, reading.up(), @orientation())
 }
 
-// The part of the latest sample that's gravity, or none before the first sample.
+// The part of the latest corrected sample that's gravity, or none before the first sample.
 pub fn Tracker.gravity(self) -> Vector? { @latest?.reading.gravity }
 
 // The rest of the latest sample, or none before the first sample.
@@ -292,6 +332,7 @@ internal spec fn Tracker.lift_state(self) -> Lift { @lift }
 // Whether two trackers agree on all that gestures are recognized from.
 internal spec fn Tracker.senses_like(self, other: Tracker) -> Bool {
   identical(@latest, other.latest)
+    and identical(@correction, other.correction)
     and identical(@clearance, other.clearance)
     and identical(@shake, other.shake)
     and identical(@flip, other.flip)

@@ -15,16 +15,26 @@ const rest_time = 300ms
 // In m/s². It's loose because people flip a device to silence it, while it's still vibrating.
 const rest_drift = 1.0
 
+// Gravity has caught up with a sample that's within 15° of it.
+const cos_15 = 0.966
+
 // `since_in_view` is none until the screen has been in view, and again after each flip.
 pub type Flip {
   pub readonly since_in_view: Duration? = none,
   pub readonly rest: Steady = Steady.new(),
+  pub readonly needs_fresh_look: Bool = false,
 }
 
 pub fn Flip.new() -> Flip { Flip {} }
 
+// Forgets a flip that's under way. Gravity lags, so by itself it would go on showing the screen in
+// view, and begin the same flip again.
+pub fn Flip.forget(edit self) { self = Flip { needs_fresh_look: true } }
+
 // Returns true at the one sample where a flip is recognized.
 pub fn Flip.follow(edit self, reading: Reading, is_agitated: Bool) -> Bool {
+  if @needs_fresh_look and not is_fresh_look(reading) { return false }
+  @needs_fresh_look = false
   if edit @since_in_view is some(since) { since += reading.elapsed }
 
   // A hard shake throws gravity about, so it may carry on a look at the screen, but not begin one.
@@ -41,4 +51,9 @@ pub fn Flip.follow(edit self, reading: Reading, is_agitated: Bool) -> Bool {
   is_flip = is_at_rest and @since_in_view is some(since) and since <= time_allowed
   if is_flip { @since_in_view = none }
   is_flip
+}
+
+fn is_fresh_look(reading: Reading) -> Bool {
+  sample = reading.acceleration
+  is_in_view(sample) and sample.dot(reading.up()) >= cos_15 * sample.length()
 }

@@ -37,6 +37,23 @@ pub fn Reading.movement(self) -> Vector { @acceleration - @gravity }
 // The direction of the sky, as a unit vector, or zero if there's no gravity at all.
 pub fn Reading.up(self) -> Vector { @gravity.normalize_or_zero() }
 
+// The same reading under another correction. Gravity moves with the sample, so the step between the
+// two corrections doesn't show as movement.
+pub fn Reading.converted(self, convert: fn(Vector) -> Vector) -> Reading {
+  gravity = capped(convert(@up() * @strength()))
+  Reading { ..self, acceleration: convert(@acceleration), gravity }
+}
+
+// How strong gravity reads. Where the estimate is capped, only the sample shows how much is
+// missing.
+pub fn Reading.strength(self) -> F64 {
+  length = @gravity.length()
+  if is_capped(@gravity) { max(length, @acceleration.dot(@up())) } else { length }
+}
+
+// The margin is for rounding.
+pub fn is_capped(gravity: Vector) -> Bool { gravity.length() >= strongest_gravity - 1e-9 }
+
 fn capped(gravity: Vector) -> Vector {
   length = gravity.length()
   if length > strongest_gravity { gravity * (strongest_gravity / length) } else { gravity }

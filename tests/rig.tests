@@ -1,7 +1,8 @@
 // A simulated device with a noisy sensor, which the tests turn, shake and carry about.
 
+import arrays
 import math { tau }
-import motion { Gesture, Orientation, Sample, Tracker, Vector }
+import motion { Correction, Gesture, Orientation, Sample, Tracker, Vector }
 import random
 import vectors { vec3 }
 
@@ -31,12 +32,31 @@ pub fn Attitude.gravity(self) -> Vector {
 
 pub fn wave(hertz: F64, seconds: F64) -> F64 { (tau * hertz * seconds).sin() }
 
+// Sensor S, which reads a few percent off.
+pub const sensor_s = Correction { gain: vec3(1.03, 0.97, 1.04), offset: vec3(0.3, -0.2, 0.4) }
+
+// Draws from the whole range of corrections.
+pub fn any_correction(parts: [Percent; 6]) -> Correction {
+  gains = arrays.map(parts, part => F64(800 + 4 * part) / 1000.0)
+  offsets = arrays.map(parts, part => between(-2.0, 2.0, part))
+  Correction {
+    gain: vec3(gains[0], gains[1], gains[2]),
+    offset: vec3(offsets[3], offsets[4], offsets[5]),
+  }
+}
+
+pub fn is_near(found: Vector?, expected: Vector, tolerance: F64) -> Bool {
+  found is some(vector) and (vector - expected).length() <= tolerance
+}
+
 pub data Rig {
   tracker: Tracker,
   attitude: Attitude,
   period: Duration,
   rng: random.Rng,
-  is_uneven: Bool = false,  // Whether samples come from none to two periods apart.
+  is_uneven: Bool = false,             // Whether samples come from none to two periods apart.
+  sensor: Correction = Correction {},  // How far off it reads.
+  noise: F64 = 0.05,
   now: Duration = 0s,
   turns: List<Orientation> = [],
   gestures: List<Gesture> = [],
@@ -50,13 +70,19 @@ pub fn Rig.new(attitude: Attitude, rate: Rate = 50) -> Rig {
   rig
 }
 
+// The device has this sensor, with no noise, and has sent no samples.
+pub fn Rig.with_sensor(sensor: Correction, attitude: Attitude = face_up) -> Rig {
+  Rig { tracker: Tracker.new(), attitude, period: 20ms, rng: random.new(1), sensor, noise: 0.0 }
+}
+
 // Sends the samples of a signal, which is a function of the seconds since it began.
 pub fn Rig.play(edit self, duration: Duration, signal: fn(F64) -> Vector) {
   start = @now
   while @now - start < duration {
     @now += if @is_uneven { @period * @rng.below(9) / 4 } else { @period }
-    noise = vec3(@rng.normal(), @rng.normal(), @rng.normal()) * 0.05
-    acceleration = signal((@now - start).float_seconds()) + noise
+    noise = vec3(@rng.normal(), @rng.normal(), @rng.normal()) * @noise
+    truth = signal((@now - start).float_seconds())
+    acceleration = truth.times(@sensor.gain) + @sensor.offset + noise
     before = @tracker.orientation()
     update = @tracker.add(Sample { at: @now, acceleration }) catch e { panic("{e}") }
     if update.orientation != before { @turns.push(update.orientation) }

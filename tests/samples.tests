@@ -1,12 +1,8 @@
-import motion { Sample, Tracker, Vector }
+import motion { Sample, Tracker }
 import vectors { vec3 }
-import ./rig { Rate, Rig, face_up, upright, wave }
+import ./rig { Rate, Rig, face_up, is_near, upright, wave }
 
 const level = vec3(0.0, 0.0, 9.8)
-
-fn is_near(found: Vector?, expected: Vector, tolerance: F64) -> Bool {
-  found is some(vector) and (vector - expected).length() <= tolerance
-}
 
 test "nothing is known before the first sample" {
   expect Tracker.new().gravity() is none and Tracker.new().movement() is none
