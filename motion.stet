@@ -13,6 +13,7 @@ import ./core/correction { convert, is_within_limits }
 import ./core/flip { Flip }
 import ./core/gravity { Reading }
 import ./core/lift { Lift }
+import ./core/neutral { Neutral }
 import ./core/pose { is_flat, is_weightless }
 import ./core/screen { Screen }
 import ./core/settling { Settling }
@@ -80,7 +81,7 @@ pub data Update { orientation: Orientation, gesture: Gesture?, suggestion: Orien
 pub type Tracker {
   screen: Screen,
   touches: Size = 0,
-  neutral: Vector = vec3(0.0, 0.0, 1.0),  // A unit vector.
+  neutral: Neutral? = none,
   correction: Correction = Correction {},
   latest: Latest? = none,
   clearance: Clearance = Clearance.new(),
@@ -229,12 +230,13 @@ pub fn Tracker.accept_suggestion(edit self) -> Bool {
 }
 
 // Chooses the pose that has no tilt, by what `gravity()` returns in it. Until then, it's face up.
+// It stays the same physical pose if the correction changes later.
 pub fn Tracker.set_neutral(edit self, pose_gravity: Vector) fails BadNeutral {
   claim fails == (not is_in_range(pose_gravity) or pose_gravity.length() < 3.0)
   claim if fails { identical(self, old self) }
 
   if not is_in_range(pose_gravity) or is_weightless(pose_gravity) { fail BadNeutral {} }
-  @neutral = pose_gravity / pose_gravity.length()
+  @neutral = Neutral.new(pose_gravity, @correction, @latest?.reading)
 }
 
 // Corrects the samples by numbers that `correction()` once returned. Gains run from 0.8 to 1.2, and
@@ -305,7 +307,8 @@ pub fn Tracker.correction(self) -> Correction { @correction }
 pub fn Tracker.tilt(self) -> Tilt? {
   reading = (try @latest).reading
   if is_weightless(reading.gravity) { return none }
-  tilt.measure(@neutral, reading.up(), @orientation())
+  neutral = @neutral?.up_under(@correction) else vec3(0.0, 0.0, 1.0)
+  tilt.measure(neutral, reading.up(), @orientation())
 }
 
 // The part of the latest corrected sample that's gravity, or none before the first sample.

@@ -1,6 +1,6 @@
-import motion { BadNeutral, Sample, Tracker, Vector }
+import motion { BadNeutral, Correction, Sample, Tracker, Vector }
 import vectors { vec3 }
-import ./rig { Attitude, Rig, face_down, face_up, upright }
+import ./rig { Attitude, Percent, Rig, any_correction, face_down, face_up, sensor_s, upright }
 
 type Degrees = Int where -180 <= it <= 180
 
@@ -94,4 +94,73 @@ test "a neutral pose that's rolled only counts as lying on your side once it's n
   var sideways = tracker_in(Attitude { incline: 70.0, roll: 75.0 }.gravity())
   sideways.set_neutral(upright(75.0).gravity())
   expect has_tilt(sideways, 20.0, 0.0)
+}
+
+fn Rig.gravity(self) -> Vector { @tracker.gravity() else panic("it has had samples") }
+
+test "S lying face up is tilted 1.9° until it has its numbers" {
+  var rig = Rig.with_sensor(sensor_s)
+  rig.hold(1s)
+  expect rig.tracker.tilt() is some(tilt) and tilt.right.hypot(tilt.forward).is_near(1.9, 0.05)
+  rig.tracker.set_correction(sensor_s)
+  expect has_tilt(rig.tracker, 0.0, 0.0)
+  rig.hold(1s)
+  expect has_tilt(rig.tracker, 0.0, 0.0)
+}
+
+test "S stays in its neutral pose when its numbers move gravity by 4.6°" {
+  var rig = Rig.with_sensor(sensor_s, Attitude { incline: 40.0 })
+  rig.hold(1s)
+  before = rig.gravity()
+  rig.tracker.set_neutral(before)
+  rig.tracker.set_correction(sensor_s)
+  rig.hold(1s)
+  expect has_tilt(rig.tracker, 0.0, 0.0)
+  after = rig.gravity()
+  expect before.cross(after).length().atan2(before.dot(after)).to_degrees().is_near(4.6, 0.05)
+}
+
+test "a neutral pose outlasts any corrections, right or wrong" (
+  sensor: [Percent; 6],
+  first: [Percent; 6],
+  later: [[Percent; 6]; 3],
+  incline: Degrees,
+  roll: Degrees,
+) {
+  var rig =
+    Rig.with_sensor(any_correction(sensor), Attitude { incline: F64(incline), roll: F64(roll) })
+  rig.tracker.set_correction(any_correction(first))
+  rig.hold(100ms)
+  if rig.tracker.tilt() is none { return }  // It reads so weak that it seems to be falling.
+  rig.tracker.set_neutral(rig.gravity())
+  for parts in later {
+    rig.tracker.set_correction(any_correction(parts))
+    rig.hold(100ms)
+    expect has_tilt(rig.tracker, 0.0, 0.0) or rig.gravity().length() < 3.0
+  }
+}
+
+test "one that was saved with no correction outlasts getting the right one" (
+  parts: [Percent; 6],
+  incline: Degrees,
+  roll: Degrees,
+) {
+  // The second reads so high that gravity is often capped.
+  sensor = any_correction(each(parts, [100; 6]))
+  var rig = Rig.with_sensor(sensor, Attitude { incline: F64(incline), roll: F64(roll) })
+  rig.hold(100ms)
+  saved = rig.gravity()
+  rig.tracker = Tracker.new()
+  rig.tracker.set_neutral(saved)
+  rig.tracker.set_correction(sensor)
+  rig.hold(100ms)
+  expect has_tilt(rig.tracker, 0.0, 0.0, 0.05)
+}
+
+test "tilt is still a number if a correction cancels the neutral pose" {
+  var tracker = tracker_in(face_down.gravity())
+  tracker.set_correction(Correction { offset: vec3(0.0, 0.0, -2.0) })
+  tracker.set_neutral(vec3(0.0, 0.0, 4.0))
+  tracker.set_correction(Correction { offset: vec3(0.0, 0.0, 2.0) })
+  expect tracker.tilt() is some(tilt) and tilt.right.hypot(tilt.forward).is_near(180.0, 0.01)
 }
