@@ -36,3 +36,10 @@ pub fn is_within_limits(correction: Correction) -> Bool {
 fn is_axis_within_limits(gain: F64, offset: F64) -> Bool {
   lowest_gain <= gain <= highest_gain and offset.abs() <= largest_offset
 }
+
+pub fn nearest_within_limits(correction: Correction) -> Correction {
+  Correction {
+    gain: correction.gain.map(gain => gain.clamp(lowest_gain, highest_gain)),
+    offset: correction.offset.map(offset => offset.clamp(-largest_offset, largest_offset)),
+  }
+}
