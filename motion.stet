@@ -10,6 +10,7 @@ must not panic
 import vectors { vec3 }
 import ./core/clearance { Clearance }
 import ./core/correction { convert, is_within_limits }
+import ./core/fit { fit }
 import ./core/flip { Flip }
 import ./core/gravity { Reading }
 import ./core/lift { Lift }
@@ -18,6 +19,7 @@ import ./core/pose { is_flat, is_weightless }
 import ./core/screen { Screen }
 import ./core/settling { Settling }
 import ./core/shake { Shake }
+import ./core/sides { Sides }
 import ./core/tilt
 
 // An acceleration in m/s². With the device upright and facing its user, x points right, y points up
@@ -35,6 +37,17 @@ pub type Tilt = tilt.Tilt
 // A `gain` and an `offset` for each axis. A sample is corrected by subtracting the offset and
 // dividing by the gain. `Correction {}` changes nothing.
 pub type Correction = correction.Correction
+
+// screen_up, top_edge_up, right_edge_up, bottom_edge_up, left_edge_up or screen_down.
+pub type Side = sides.Side
+
+// How the latest calibration stands.
+pub type Calibration =
+  | not_started
+  | running
+  | succeeded
+  | failed  // No correction within the limits fits the six readings.
+  | cancelled
 
 // 1 g, in m/s².
 pub const standard_gravity = gravity.standard_gravity
@@ -82,7 +95,10 @@ pub type Tracker {
   screen: Screen,
   touches: Size = 0,
   neutral: Neutral? = none,
-  correction: Correction = Correction {},
+  correction: Correction = Correction {},  // The one that `latest` was read with.
+  found: Correction? = none,  // A calibration's result, until the next sample puts it to use.
+  calibration: Calibration = :not_started,
+  sides: Sides = Sides.new(),
   latest: Latest? = none,
   clearance: Clearance = Clearance.new(),
   settling: Settling = Settling.new(),
@@ -98,7 +114,7 @@ pub type Tracker {
     @locked_to() == (old self).locked_to()
   }
   claim every pub method except [set_neutral] { identical(@neutral, old @neutral) }
-  claim every pub method except [set_correction] {
+  claim every pub method except [add, set_correction] {
     identical(@correction(), (old self).correction())
   }
 
@@ -106,7 +122,13 @@ pub type Tracker {
   claim every pub method except [add] { @screen.held == old @screen.held }
 
   // No other call starts, ends or hides a gesture.
-  claim every pub method except [add, restart, set_correction] { @senses_like(old self) }
+  claim every pub method except [
+    add,
+    restart,
+    set_correction,
+    start_calibration,
+    cancel_calibration,
+  ] { @senses_like(old self) }
 
 type Latest { at: Duration, reading: Reading }
 
@@ -142,11 +164,13 @@ pub fn Tracker.add(edit self, sample: Sample) -> Update fails BadSample {
   is_off_level = @clearance.follow(reading)
   gesture = @recognize(reading, is_off_level)
   @rotate(reading, is_off_level)
+  if @is_calibrating() { @calibrate(sample.acceleration, reading.elapsed) }
   Update { orientation: @orientation(), gesture, suggestion: @suggestion() }
 }
 
 fn Tracker.read(edit self, sample: Sample) -> Reading {
   if @latest is some(latest) and sample.at - latest.at > max_sample_gap { @restart() }
+  if @found is some(found) { @switch_to(found) }
   acceleration = @correction.apply(sample.acceleration)
   reading = match @latest {
     some(latest) => latest.reading.next(acceleration, sample.at - latest.at)
@@ -176,6 +200,15 @@ fn Tracker.rotate(edit self, reading: Reading, is_off_level: Bool) {
   settled = @settling.follow(reading)
   if is_off_level and not @shake.is_agitated() { @screen.follow(settled) }
 }
+
+fn Tracker.calibrate(edit self, raw: Vector, elapsed: Duration) {
+  @sides.follow(raw, elapsed)
+  readings = @sides.complete() else return
+  @found = fit(readings)
+  @end_calibration(if @found is none { :failed } else { :succeeded })
+}
+
+fn Tracker.end_calibration(edit self, outcome: Calibration) { @calibration = outcome }
 
 // Says how many fingers are on the screen. Call it whenever that changes. After a touch, the device
 // has to settle again, so that the screen doesn't turn between two quick taps.
@@ -240,16 +273,18 @@ pub fn Tracker.set_neutral(edit self, pose_gravity: Vector) fails BadNeutral {
 }
 
 // Corrects the samples by numbers that `correction()` once returned. Gains run from 0.8 to 1.2, and
-// offsets from -2 to 2 m/s².
+// offsets from -2 to 2 m/s². Unless they're refused, this cancels any calibration.
 pub fn Tracker.set_correction(edit self, new: Correction) fails BadCorrection {
   claim if fails { identical(self, old self) } else { identical(@correction(), new) }
 
   if not is_within_limits(new) { fail BadCorrection {} }
+  @cancel_calibration()
   if new != @correction() { @forget_progress() }
   @switch_to(new)
 }
 
 fn Tracker.switch_to(edit self, new: Correction) {
+  @found = none
   previous = replace(edit @correction, new)
   if new != previous and edit @latest is some(latest) {
     latest.reading = latest.reading.converted(vector => convert(vector, previous, new))
@@ -264,11 +299,24 @@ fn Tracker.forget_progress(edit self) {
   @lift = Lift.new()
 }
 
+// Starts to find the correction, or starts again. Go on passing samples while the user rests the
+// device on each of `sides_remaining()`, until `calibration()` is no longer running.
+pub fn Tracker.start_calibration(edit self) {
+  @calibration = :running
+  @sides = Sides.new()
+}
+
+// Keeps the old correction. It does nothing unless a calibration is running.
+pub fn Tracker.cancel_calibration(edit self) {
+  if @is_calibrating() { @end_calibration(:cancelled) }
+}
+
 // Forgets the samples so far, so that the next may have any time. Call it if your clock is reset.
 pub fn Tracker.restart(edit self) {
   claim @is_shaking() == (old self).is_shaking()
 
   @latest = none
+  @sides.interrupt()
   @clearance = Clearance.new()
   @settling = Settling.new()
   @shake.interrupt()
@@ -301,7 +349,16 @@ pub fn Tracker.suggestion(self) -> Orientation? {
 pub fn Tracker.is_shaking(self) -> Bool { @shake.is_shaking }
 
 // The six numbers to save, and pass to `set_correction` next time.
-pub fn Tracker.correction(self) -> Correction { @correction }
+pub fn Tracker.correction(self) -> Correction { @found else @correction }
+
+pub fn Tracker.calibration(self) -> Calibration { @calibration }
+
+// The sides that the user has yet to rest the device on. There are none unless it's calibrating.
+pub fn Tracker.sides_remaining(self) -> List<Side> {
+  if @is_calibrating() { @sides.remaining() } else { [] }
+}
+
+fn Tracker.is_calibrating(self) -> Bool { @calibration == :running }
 
 // How far the device is from its neutral pose, or none before the first sample and in a fall.
 pub fn Tracker.tilt(self) -> Tilt? {
@@ -336,6 +393,9 @@ internal spec fn Tracker.lift_state(self) -> Lift { @lift }
 internal spec fn Tracker.senses_like(self, other: Tracker) -> Bool {
   identical(@latest, other.latest)
     and identical(@correction, other.correction)
+    and identical(@found, other.found)
+    and @calibration == other.calibration
+    and identical(@sides, other.sides)
     and identical(@clearance, other.clearance)
     and identical(@shake, other.shake)
     and identical(@flip, other.flip)

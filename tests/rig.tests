@@ -23,6 +23,16 @@ pub const face_down = Attitude { incline: 180.0 }
 
 pub fn upright(roll: F64) -> Attitude { Attitude { incline: 90.0, roll } }
 
+// In the order of `Side.all`.
+pub const six_sides = [
+  face_up,
+  upright(0.0),
+  upright(90.0),
+  upright(180.0),
+  upright(270.0),
+  Attitude { incline: 180.0, roll: 270.0 },
+]
+
 // What a perfect sensor reads at rest.
 pub fn Attitude.gravity(self) -> Vector {
   incline = @incline.to_radians()
@@ -114,6 +124,14 @@ pub fn Rig.turn_to(edit self, target: Attitude, duration: Duration = 400ms) {
 // Shakes the device from side to side.
 pub fn Rig.shake(edit self, duration: Duration) {
   @push(duration, seconds => vec3(22.0 * wave(4.0, seconds), 0.0, 0.0))
+}
+
+// Turns the device to each pose in 0.5 s, and rests it there for 2 s.
+pub fn Rig.rest_on(edit self, poses: [Attitude]) {
+  for pose in poses {
+    @turn_to(pose, 500ms)
+    @hold(2s)
+  }
 }
 
 // Locks the screen, and leaves it waiting to go back to the user's choice from another orientation.

@@ -1,0 +1,185 @@
+import motion { BadCorrection, Correction, Sample, Side }
+import random
+import vectors { vec3 }
+import ./rig { Attitude, Rate, Rig, face_up, is_near, sensor_s, six_sides, upright, wave }
+
+const ones = vec3(1.0, 1.0, 1.0)
+
+fn calibrating(sensor: Correction = sensor_s) -> Rig {
+  var rig = Rig.with_sensor(sensor)
+  rig.tracker.start_calibration()
+  rig
+}
+
+fn Rig.has_found(self, sensor: Correction, gain_error: F64, offset_error: F64) -> Bool {
+  found = @tracker.correction()
+  @tracker.calibration() == :succeeded
+    and (found.gain - sensor.gain).max_abs_component() <= gain_error
+    and (found.offset - sensor.offset).max_abs_component() <= offset_error
+}
+
+test "there's no calibration until one is started" {
+  var rig = Rig.with_sensor(sensor_s)
+  rig.rest_on(six_sides)
+  rig.tracker.cancel_calibration()
+  expect rig.tracker.calibration() == :not_started and rig.tracker.sides_remaining() == []
+  expect rig.tracker.correction() == Correction {}
+}
+
+test "resting S on its six sides finds its numbers" {
+  var rig = calibrating()
+  rig.tracker.set_touches(each(0, 2))
+  for i, pose in six_sides {
+    expect rig.tracker.calibration() == :running and rig.tracker.sides_remaining() == Side.all[i..]
+    rig.rest_on([pose])
+  }
+
+  expect rig.has_found(sensor_s, 0.001, 0.001) and rig.tracker.sides_remaining() == []
+  rig.hold(5s)
+  expect is_near(rig.tracker.gravity(), vec3(0.0, 0.0, -9.807), 0.01)
+}
+
+test "so does any order, with crooked poses, noise and a wrong correction in use" (
+  rate: Rate,
+  seed: u32,
+) {
+  var rig = Rig {
+    ..Rig.with_sensor(sensor_s),
+    noise: 0.05,
+    period: 1s / each(50, rate),
+    rng: random.new(seed),
+  }
+
+  rig.tracker.set_correction(Correction { gain: ones * 1.1 })
+  rig.tracker.start_calibration()
+  var poses = [
+    Attitude { incline: 10.0, roll: 40.0 },
+    Attitude { incline: 80.0 },
+    upright(100.0),
+    upright(170.0),
+    Attitude { incline: 100.0, roll: 270.0 },
+    Attitude { incline: 170.0, roll: 200.0 },
+  ]
+
+  rig.rng.shuffle(edit poses)
+  rig.rest_on(poses)
+  expect rig.has_found(sensor_s, 0.005, 0.05)
+}
+
+test "the result can be read at the sixth side, and is in use from the next sample" {
+  var rig = calibrating()
+  rig.rest_on(six_sides[1..])
+  rig.attitude = face_up
+  rig.hold(1s)
+  expect rig.tracker.sides_remaining() == [:screen_up] and rig.tracker.correction() == Correction {}
+  rig.hold(20ms)
+  expect rig.has_found(sensor_s, 0.001, 0.001)
+  gravity = rig.tracker.gravity() else panic("it has had samples")
+  expect is_near(rig.tracker.movement(), vec3(0.3, -0.2, 10.602) - gravity, 0.001)
+
+  rig.tracker.set_neutral(gravity)
+  if each(false, true) { rig.tracker.restart() }
+  rig.hold(20ms)
+  expect is_near(rig.tracker.gravity(), face_up.gravity(), 0.15)
+  expect rig.tracker.tilt() is some(tilt) and tilt.right.hypot(tilt.forward) < 0.1
+}
+
+test "numbers that are set straight after the sixth side replace its result" {
+  var rig = calibrating()
+  rig.rest_on(six_sides[1..])
+  rig.attitude = face_up
+  rig.hold(1020ms)
+  rig.tracker.set_correction(Correction {})
+  rig.hold(1s)
+  expect rig.tracker.calibration() == :succeeded and rig.tracker.correction() == Correction {}
+}
+
+type Spoiler = brief | between_sides | walking | gap | restart
+
+test "a side isn't taken without a still second on it, and earlier ones stay taken" {
+  var rig = calibrating()
+  rig.hold(2s)
+  rig.attitude = upright(0.0)
+  spoiler = each(Spoiler.all)
+  match spoiler {
+    :brief => rig.hold(900ms)
+    :between_sides => rig.play(5s, _ => upright(45.0).gravity())
+    :walking => rig.push(5s, seconds => vec3(0.0, 2.0 * wave(2.0, seconds), 0.0))
+    :gap | :restart => {
+      rig.hold(600ms)
+      if spoiler == :gap { rig.now += 600ms } else { rig.tracker.restart() }
+      rig.hold(600ms)
+    }
+  }
+
+  expect rig.tracker.sides_remaining() == Side.all[1..]
+
+  // It goes back to face up first, or the end of the last step would be part of a still second.
+  rig.rest_on(six_sides)
+  expect rig.has_found(sensor_s, 0.001, 0.001)
+}
+
+test "a refused sample, or a gap of just half a second, doesn't delay a side" {
+  var rig = calibrating()
+  rig.hold(300ms)
+  expect rig.tracker.add(Sample { at: rig.now, acceleration: ones * 2e6 }) fails :out_of_range
+  expect rig.tracker.add(Sample { at: 0s, acceleration: ones }) fails :out_of_order
+  rig.now += 480ms
+  rig.hold(240ms)
+  expect rig.tracker.sides_remaining() == Side.all[1..]
+}
+
+test "starting again discards the sides, and the second that had begun" {
+  var rig = calibrating()
+  rig.rest_on(six_sides[..5])
+  rig.tracker.start_calibration()
+  rig.hold(1s)
+  expect rig.tracker.sides_remaining() == Side.all
+}
+
+// S's numbers are in use, and five sides of a sensor whose x gain is 1.3 have been taken.
+fn nearly_failed() -> Rig {
+  var rig = Rig.with_sensor(Correction { gain: vec3(1.3, 1.0, 1.0) })
+  rig.tracker.set_correction(sensor_s)
+  rig.tracker.start_calibration()
+  rig.rest_on(six_sides[..5])
+  expect rig.tracker.sides_remaining() == [:screen_down]
+  rig
+}
+
+test "one that fails or is cancelled keeps the old correction" {
+  outcome = each(motion.Calibration.failed, :cancelled)
+  var rig = nearly_failed()
+  if outcome == :cancelled { rig.tracker.cancel_calibration() }
+  rig.rest_on(six_sides[5..])
+  rig.tracker.cancel_calibration()
+  expect rig.tracker.calibration() == outcome and rig.tracker.correction() == sensor_s
+  expect rig.tracker.sides_remaining() == []
+}
+
+test "setting a correction cancels it, unless that's refused" {
+  var rig = nearly_failed()
+  for bad in [
+    Correction { gain: ones * 1.21 },
+    Correction { offset: ones * -2.01 },
+    Correction { gain: ones * F64.nan() },
+  ] {
+    expect rig.tracker.set_correction(bad) fails BadCorrection {}
+    expect rig.tracker.sides_remaining() == [:screen_down]
+  }
+
+  good = each(sensor_s, Correction { gain: ones * 0.8, offset: ones * 2.0 })
+  rig.tracker.set_correction(good)
+  rig.rest_on(six_sides[5..])
+  expect rig.tracker.calibration() == :cancelled and rig.tracker.correction() == good
+}
+
+test "a neutral pose outlasts a calibration" {
+  var rig = Rig.with_sensor(sensor_s, Attitude { incline: 40.0 })
+  rig.hold(1s)
+  rig.tracker.set_neutral(rig.tracker.gravity() else panic("it has had samples"))
+  rig.tracker.start_calibration()
+  rig.rest_on(six_sides + [Attitude { incline: 40.0 }])
+  expect rig.has_found(sensor_s, 0.001, 0.001)
+  expect rig.tracker.tilt() is some(tilt) and tilt.right.hypot(tilt.forward) < 0.01
+}
