@@ -118,8 +118,11 @@ pub type Tracker {
     identical(@correction(), (old self).correction())
   }
 
-  // Only a sample says how the device is held.
-  claim every pub method except [add] { @screen.held == old @screen.held }
+  // Only a sample says how the device is held, though the end of a calibration forgets it.
+  claim every pub method except [add] {
+    @screen.held
+      == if (old self).is_calibrating() and not @is_calibrating() { none } else { old @screen.held }
+  }
 
   // No other call starts, ends or hides a gesture.
   claim every pub method except [
@@ -185,6 +188,11 @@ fn Tracker.recognize(edit self, reading: Reading, is_off_level: Bool) -> Gesture
   // No shake is taken for a flip or a lift.
   claim if @shake.is_agitated() { result is none or result == :shake }
 
+  if @is_calibrating() {
+    @shake.wait(reading.movement(), reading.elapsed)
+    return none
+  }
+
   is_shake = @shake.follow(reading.movement(), reading.elapsed)
   is_flip = @flip.follow(reading, @shake.is_agitated())
   is_lift = @lift.follow(reading, is_off_level, @shake.is_agitated())
@@ -195,10 +203,13 @@ fn Tracker.recognize(edit self, reading: Reading, is_off_level: Bool) -> Gesture
 }
 
 fn Tracker.rotate(edit self, reading: Reading, is_off_level: Bool) {
-  if is_flat(reading.gravity) { @screen.lay_flat() }
+  if is_flat(reading.gravity) { @screen.forget_pose() }
   if @touches > 0 { return }
   settled = @settling.follow(reading)
-  if is_off_level and not @shake.is_agitated() { @screen.follow(settled) }
+  if not is_off_level or @shake.is_agitated() { return }
+
+  // `allow` needs to know how the device is held, even during a calibration.
+  if @is_calibrating() { @screen.note_pose(settled) } else { @screen.follow(settled) }
 }
 
 fn Tracker.calibrate(edit self, raw: Vector, elapsed: Duration) {
@@ -208,7 +219,12 @@ fn Tracker.calibrate(edit self, raw: Vector, elapsed: Duration) {
   @end_calibration(if @found is none { :failed } else { :succeeded })
 }
 
-fn Tracker.end_calibration(edit self, outcome: Calibration) { @calibration = outcome }
+// Nothing that was done during a calibration counts toward a later turn or gesture.
+fn Tracker.end_calibration(edit self, outcome: Calibration) {
+  @calibration = outcome
+  @screen.forget_pose()
+  @forget_progress()
+}
 
 // Says how many fingers are on the screen. Call it whenever that changes. After a touch, the device
 // has to settle again, so that the screen doesn't turn between two quick taps.
@@ -259,7 +275,7 @@ pub fn Tracker.accept_suggestion(edit self) -> Bool {
   claim result == ((old self).suggestion() is not none)
   claim @locked_to() == ((old self).suggestion() else (old self).locked_to())
 
-  @screen.accept_suggestion()
+  not @is_calibrating() and @screen.accept_suggestion()
 }
 
 // Chooses the pose that has no tilt, by what `gravity()` returns in it. Until then, it's face up.
@@ -300,7 +316,8 @@ fn Tracker.forget_progress(edit self) {
 }
 
 // Starts to find the correction, or starts again. Go on passing samples while the user rests the
-// device on each of `sides_remaining()`, until `calibration()` is no longer running.
+// device on each of `sides_remaining()`, until `calibration()` is no longer running. Until
+// then, there are no turns, suggestions or gestures.
 pub fn Tracker.start_calibration(edit self) {
   @calibration = :running
   @sides = Sides.new()
@@ -336,13 +353,13 @@ pub fn Tracker.allowed(self) -> [Orientation] { @screen.allowed }
 pub fn Tracker.locked_to(self) -> Orientation? { @screen.locked_to }
 
 // Where the screen would have turned if it weren't locked. It stays on offer through a touch, until
-// the device is laid flat or settles another way.
+// the device is laid flat or settles another way, or a calibration starts.
 pub fn Tracker.suggestion(self) -> Orientation? {
   claim if result is some(offer) {
     @locked_to() is not none and @allowed().has(offer) and offer != @orientation()
   }
 
-  @screen.suggestion()
+  if @is_calibrating() { none } else { @screen.suggestion() }
 }
 
 // Whether a shake has been reported, and is still going on.

@@ -7,7 +7,8 @@ pub type Screen {
   pub readonly orientation: Orientation,
   pub readonly allowed: List<Orientation>,
 
-  // Where the device last settled, whether or not the screen followed. It's none after lying flat.
+  // Where the device last settled, whether or not the screen followed. It's none after lying flat,
+  // and after a calibration.
   pub readonly held: Orientation? = none,
 
   // The user's choice, while rotation is locked. The screen returns to it whenever that's allowed.
@@ -35,11 +36,14 @@ pub fn Screen.follow(edit self, settled: Orientation?) {
       old @orientation
     }
 
-  @held = settled else @held
+  @note_pose(settled)
   @orientation = among(@allowed, @locked_to else settled) else @orientation
 }
 
-pub fn Screen.lay_flat(edit self) { @held = none }
+// Notes how the device is held, without turning.
+pub fn Screen.note_pose(edit self, settled: Orientation?) { @held = settled else @held }
+
+pub fn Screen.forget_pose(edit self) { @held = none }
 
 pub fn Screen.allow(edit self, orientations: [Orientation]) fails NothingAllowed {
   first = orientations.first() else fail NothingAllowed {}

@@ -63,21 +63,32 @@ pub fn Shake.follow(edit self, movement: Vector, elapsed: Duration) -> Bool {
   claim result == (@is_shaking and not old @is_shaking)
   claim if @run is some(run) { run.peak.remembers(movement.length(), 0s) }
 
+  if @is_shaking {
+    @wait(movement, elapsed)
+    return false
+  }
+
+  @time_calm(movement, elapsed)
+  @run = next_run(@run, movement, elapsed)
+  @is_shaking = @run is some(run) and run.is_completed_by(movement)
+  if @is_shaking { @run = none }
+  @is_shaking
+}
+
+// For a sample that mustn't count toward a shake. It still shows whether the device has calmed
+// down, so a shake that was reported carries on or ends as usual.
+pub fn Shake.wait(edit self, movement: Vector, elapsed: Duration) {
+  @time_calm(movement, elapsed)
+  @is_shaking = @is_shaking and @calm_for < end_time
+  @run = none
+}
+
+fn Shake.time_calm(edit self, movement: Vector, elapsed: Duration) {
   @calm_for = if movement.length() >= stir_strength {
     0s
   } else {
     @calm_for + min(elapsed, most_calm_per_sample)
   }
-
-  if @is_shaking {
-    @is_shaking = @calm_for < end_time
-    return false
-  }
-
-  @run = next_run(@run, movement, elapsed)
-  @is_shaking = @run is some(run) and run.is_completed_by(movement)
-  if @is_shaking { @run = none }
-  @is_shaking
 }
 
 // Whether the device is being shaken, or may be between the first strokes of a shake.

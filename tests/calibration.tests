@@ -37,6 +37,7 @@ test "resting S on its six sides finds its numbers" {
   expect rig.has_found(sensor_s, 0.001, 0.001) and rig.tracker.sides_remaining() == []
   rig.hold(5s)
   expect is_near(rig.tracker.gravity(), vec3(0.0, 0.0, -9.807), 0.01)
+  expect rig.turns == [] and rig.gestures == []
 }
 
 test "so does any order, with crooked poses, noise and a wrong correction in use" (
@@ -62,8 +63,12 @@ test "so does any order, with crooked poses, noise and a wrong correction in use
   ]
 
   rig.rng.shuffle(edit poses)
-  rig.rest_on(poses)
-  expect rig.has_found(sensor_s, 0.005, 0.05)
+  rig.rest_on(poses[..5])
+
+  // Holding the last pose once it's over would turn the screen as usual.
+  rig.turn_to(poses[5], 500ms)
+  rig.hold(1.1s)
+  expect rig.has_found(sensor_s, 0.005, 0.05) and rig.turns == [] and rig.gestures == []
 }
 
 test "the result can be read at the sixth side, and is in use from the next sample" {

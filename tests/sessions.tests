@@ -2,7 +2,7 @@
 
 import motion { Orientation, Sample, Tracker }
 import vectors { vec3 }
-import ./rig { Attitude, Rate, Rig, face_up, upright }
+import ./rig { Attitude, Rate, Rig, face_up, sensor_s, upright }
 
 type Eighths = Int where 0 <= it <= 7
 
@@ -64,6 +64,37 @@ test "whatever came before, each shake counts and the screen still turns" (
     rig.hold(1.2s)
     expect rig.tracker.orientation() == orientation
   }
+}
+
+test "whatever is done during a calibration, there's no turn, suggestion or gesture" (
+  before: Steps,
+  during: Steps,
+) {
+  var rig = Rig(face_up, 25)
+  for step in before { rig.perform(step) }
+  rig.tracker.start_calibration()
+  (rig.turns, rig.gestures) = ([], [])
+  for step in during {
+    rig.perform(step)
+    if rig.tracker.calibration() != :running { break }
+    expect rig.turns == [] and rig.gestures == [] and rig.tracker.suggestion() is none
+  }
+
+  // Nor does it lead to a gesture, or keep the screen from turning afterward.
+  if each(false, true) {
+    rig.tracker.cancel_calibration()
+  } else {
+    rig.tracker.set_correction(sensor_s)
+  }
+
+  rig.hold(4s)
+  expect rig.gestures == []
+  rig.tracker.set_touches(0)
+  rig.tracker.unlock()
+  rig.tracker.allow(Orientation.all)
+  rig.turn_to(upright(90.0))
+  rig.hold(1.2s)
+  expect rig.tracker.orientation() == :landscape_left
 }
 
 test "turns and gestures are noticed from samples that are unevenly spaced" (rate: Rate) {

@@ -1,0 +1,164 @@
+// What the screen and the gestures do during a calibration, and just after it.
+
+import motion { Correction, Orientation }
+import vectors { vec3 }
+import ./rig { Attitude, Rate, Rig, face_down, face_up, sensor_s, six_sides, upright, wave }
+
+fn Rig.shake_hard(edit self, duration: Duration) {
+  @push(duration, seconds => vec3(25.0 * wave(4.0, seconds), 0.0, 0.0))
+}
+
+// Ends a calibration in each way that the caller can.
+fn Rig.stop(edit self) {
+  match each<Correction?>(none, Correction {}, sensor_s) {
+    some(correction) => @tracker.set_correction(correction)
+    none => @tracker.cancel_calibration()
+  }
+}
+
+test "a suggestion goes and comes back, and only a shake after it counts" {
+  var rig = Rig.with_sensor(sensor_s, Attitude { incline: 60.0, roll: 90.0 })
+  rig.tracker.lock()
+  rig.hold(1s)
+  expect rig.suggestion == :landscape_left
+
+  rig.tracker.start_calibration()
+  expect rig.tracker.suggestion() is none and not rig.tracker.accept_suggestion()
+  rig.shake_hard(2s)
+  rig.hold(2s)
+  expect rig.suggestion is none and rig.gestures == []
+
+  rig.tracker.cancel_calibration()
+  expect rig.tracker.suggestion() is none
+  rig.hold(1s)
+  expect rig.tracker.locked_to() == :portrait and rig.suggestion == :landscape_left
+
+  rig.shake_hard(2s)
+  rig.tracker.set_correction(sensor_s)
+  rig.shake_hard(2s)
+  expect rig.gestures == [:shake] and rig.turns == []
+}
+
+test "cancelling when none is running forgets nothing" {
+  var rig = Rig(face_up)
+  rig.turn_to(face_down)
+  rig.tracker.cancel_calibration()
+  rig.hold(2s)
+  expect rig.gestures == [:flip]
+}
+
+test "tilt, the lock and the allowed orientations work as usual" {
+  var rig = Rig(face_up)
+  rig.tracker.start_calibration()
+  rig.turn_to(upright(90.0))
+  rig.hold(2s)
+  expect rig.tracker.tilt() is some(tilt) and tilt.right.is_near(-90.0, 1.0)
+
+  rig.tracker.lock()
+  rig.tracker.allow([:landscape_right, :landscape_left])
+  expect rig.tracker.orientation() == :landscape_left and rig.tracker.locked_to() == :portrait
+  rig.tracker.unlock()
+  expect rig.tracker.locked_to() is none and rig.tracker.calibration() == :running
+}
+
+test "a locked screen that owes a turn waits until it's over" {
+  var rig = Rig(upright(0.0))
+  rig.owe_a_turn()
+  rig.tracker.start_calibration()
+  rig.hold(2s)
+  expect rig.turns == []
+  rig.stop()
+  rig.hold(1s)
+  expect rig.turns == [:portrait]
+}
+
+test "a pose has to settle again after it" {
+  var rig = Rig(upright(0.0))
+  rig.tracker.start_calibration()
+  rig.turn_to(upright(90.0))
+  rig.hold(2s)
+  rig.stop()
+  rig.tracker.allow([:landscape_right, :landscape_left])
+  rig.hold(300ms)
+  expect rig.tracker.orientation() == :landscape_right
+  rig.hold(20ms)
+  expect rig.turns == [:landscape_left]
+}
+
+test "the sixth side doesn't turn the screen or count as a rest, whatever the outcome" {
+  (gain, outcome) = each((1.0, motion.Calibration.succeeded), (1.3, :failed))
+  last = each(0..6)
+  var rig = Rig.with_sensor(Correction { gain: vec3(gain, 1.0, 1.0) })
+  rig.tracker.start_calibration()
+  rig.rest_on(six_sides[..last] + six_sides[last + 1..])
+  rig.attitude = six_sides[last]
+  while rig.tracker.calibration() == :running { rig.hold(20ms) }
+  rig.hold(300ms)
+  expect rig.tracker.calibration() == outcome and rig.turns == []
+  rig.attitude = Attitude { incline: 50.0, roll: 90.0 }
+  rig.hold(3s)
+  expect rig.gestures == [] and rig.turns == [:landscape_left]
+}
+
+test "a flip or a lift that it overlaps doesn't count" {
+  var rig = Rig(face_up, each(25, 50, 137, 400))
+  rig.tracker.start_calibration()
+  rig.hold(each(0s, 2s))
+  (halfway, end) = each((90.0, 180.0), (140.0, 180.0), (180.0, 180.0), (0.0, 60.0), (60.0, 60.0))
+  rig.turn_to(Attitude { incline: halfway }, 240ms)
+  rig.stop()
+  rig.turn_to(Attitude { incline: end }, 200ms)
+  rig.hold(3s)
+  expect rig.gestures == []
+}
+
+test "every gesture counts again after it" (rate: Rate) {
+  var rig = Rig(face_up, rate)
+  rig.tracker.start_calibration()
+  rig.stop()
+  rig.hold(1.2s)
+  rig.turn_to(Attitude { incline: 60.0 })
+  rig.hold(1s)
+  rig.shake(1s)
+  rig.turn_to(face_down)
+  rig.hold(1.5s)
+  expect rig.gestures == [:lift, :shake, :flip]
+}
+
+test "a shake that outlasts it is only reported for the strokes that come after" {
+  (after, shakes) = each((380ms, 0), (2s, 1))
+  var rig = Rig(upright(0.0))
+  rig.shake(each(0s, 250ms))
+  rig.tracker.start_calibration()
+  rig.attitude = upright(90.0)
+  rig.shake(each(250ms, 2s))
+  rig.stop()
+  rig.shake(after)
+  expect rig.gestures == List.filled(shakes, :shake) and rig.turns == []
+}
+
+test "a shake that was reported before it is only reported again if it ended" {
+  (pause, shakes) = each((0s, 1), (1s, 2))
+  var rig = Rig(upright(0.0))
+  rig.shake(1s)
+  rig.tracker.start_calibration()
+  rig.shake(1s)
+  rig.hold(pause)
+  rig.shake(1s)
+  rig.stop()
+  rig.shake(1s)
+  expect rig.gestures == List.filled(shakes, :shake)
+}
+
+test "a knock at its very end still holds the screen" {
+  var rig = Rig(upright(90.0))
+  rig.owe_a_turn()
+  rig.tracker.start_calibration()
+  rig.push(20ms, _ => vec3(15.0, 0.0, 0.0))
+  rig.stop()
+  rig.turns = []
+  rig.hold(340ms)
+  expect rig.turns == []
+  rig.hold(20ms)
+  expect rig.turns == [:landscape_left]
+}
