@@ -106,6 +106,8 @@ pub type Tracker {
   flip: Flip = Flip.new(),
   lift: Lift = Lift.new(),
 }
+  claim is_within_limits(@correction) and is_within_limits(@found else @correction)
+
   // Only these calls turn the screen, or change what the caller has said.
   claim every pub method except [add, allow] { @orientation() == (old self).orientation() }
   claim every pub method except [set_touches] { @touches == old @touches }
@@ -116,6 +118,11 @@ pub type Tracker {
   claim every pub method except [set_neutral] { identical(@neutral, old @neutral) }
   claim every pub method except [add, set_correction] {
     identical(@correction(), (old self).correction())
+  }
+
+  claim every pub method except [add, set_correction, start_calibration, cancel_calibration] {
+    @calibration() == (old self).calibration()
+      and @sides_remaining() == (old self).sides_remaining()
   }
 
   // Only a sample says how the device is held, though the end of a calibration forgets it.
@@ -137,6 +144,8 @@ type Latest { at: Duration, reading: Reading }
 
 // The screen allows every orientation, and stays in this one until the device settles in another.
 pub fn Tracker.new(orientation: Orientation = :portrait) -> Tracker {
+  claim identical(result.correction(), Correction {}) and result.calibration() == :not_started
+
   Tracker { screen: Screen.new(orientation) }
 }
 
@@ -159,6 +168,20 @@ pub fn Tracker.add(edit self, sample: Sample) -> Update fails BadSample {
   claim if succeeds {
     (result.gesture == :shake) == (@is_shaking() and not (old self).is_shaking())
   }
+
+  // A sample only changes the correction by completing a calibration that succeeds.
+  spec was_calibrating = old @calibration == :running
+  claim identical(@correction(), (old self).correction())
+    or (was_calibrating and @calibration() == :succeeded)
+  claim @calibration() == old @calibration
+    or (was_calibrating and @calibration() is :succeeded | :failed)
+  claim if was_calibrating and succeeds {
+    result.orientation == (old self).orientation()
+      and result.gesture is none
+      and result.suggestion is none
+  }
+
+  claim if was_calibrating and @calibration() != :running { @has_nothing_under_way() }
 
   if not is_in_range(sample.acceleration) { fail :out_of_range }
   if @latest is some(latest) and sample.at < latest.at { fail :out_of_order }
@@ -291,7 +314,15 @@ pub fn Tracker.set_neutral(edit self, pose_gravity: Vector) fails BadNeutral {
 // Corrects the samples by numbers that `correction()` once returned. Gains run from 0.8 to 1.2, and
 // offsets from -2 to 2 m/s². Unless they're refused, this cancels any calibration.
 pub fn Tracker.set_correction(edit self, new: Correction) fails BadCorrection {
+  claim succeeds
+    == ([new.gain.x, new.gain.y, new.gain.z].all(gain => 0.8 <= gain <= 1.2)
+      and [new.offset.x, new.offset.y, new.offset.z].all(offset => -2.0 <= offset <= 2.0))
   claim if fails { identical(self, old self) } else { identical(@correction(), new) }
+  claim if succeeds {
+    @calibration() == if old @calibration == :running { :cancelled } else { old @calibration }
+  }
+
+  claim @latest?.at == (old self).latest?.at
 
   if not is_within_limits(new) { fail BadCorrection {} }
   @cancel_calibration()
@@ -300,6 +331,8 @@ pub fn Tracker.set_correction(edit self, new: Correction) fails BadCorrection {
 }
 
 fn Tracker.switch_to(edit self, new: Correction) {
+  proved require is_within_limits(new)
+
   @found = none
   previous = replace(edit @correction, new)
   if new != previous and edit @latest is some(latest) {
@@ -319,12 +352,20 @@ fn Tracker.forget_progress(edit self) {
 // device on each of `sides_remaining()`, until `calibration()` is no longer running. Until
 // then, there are no turns, suggestions or gestures.
 pub fn Tracker.start_calibration(edit self) {
+  claim @calibration() == :running and @sides_remaining() == Side.all
+
   @calibration = :running
   @sides = Sides.new()
 }
 
 // Keeps the old correction. It does nothing unless a calibration is running.
 pub fn Tracker.cancel_calibration(edit self) {
+  claim if old @calibration == :running {
+    @calibration() == :cancelled
+  } else {
+    identical(self, old self)
+  }
+
   if @is_calibrating() { @end_calibration(:cancelled) }
 }
 
@@ -358,6 +399,8 @@ pub fn Tracker.suggestion(self) -> Orientation? {
   claim if result is some(offer) {
     @locked_to() is not none and @allowed().has(offer) and offer != @orientation()
   }
+
+  claim if @calibration() == :running { result is none }
 
   if @is_calibrating() { none } else { @screen.suggestion() }
 }
@@ -400,11 +443,23 @@ fn is_in_range(acceleration: Vector) -> Bool {
 
 // For the proofs in proved.stet.
 internal spec fn Tracker.latest_time(self) -> Duration? { @latest?.at }
+internal spec fn Tracker.latest_acceleration(self) -> Vector? { @latest?.reading.acceleration }
 internal spec fn Tracker.is_touched(self) -> Bool { @touches > 0 }
 internal spec fn Tracker.settling_state(self) -> Settling { @settling }
 internal spec fn Tracker.shake_state(self) -> Shake { @shake }
 internal spec fn Tracker.flip_state(self) -> Flip { @flip }
 internal spec fn Tracker.lift_state(self) -> Lift { @lift }
+
+// Whether no turn, flip or lift has begun.
+internal spec fn Tracker.has_nothing_under_way(self) -> Bool {
+  @settling.candidate is none
+    and @flip.needs_fresh_look
+    and @flip.since_in_view is none
+    and @flip.rest.anchor is none
+    and @lift.since_rest is none
+    and @lift.rest.anchor is none
+    and @lift.look.anchor is none
+}
 
 // Whether two trackers agree on all that gestures are recognized from.
 internal spec fn Tracker.senses_like(self, other: Tracker) -> Bool {

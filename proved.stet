@@ -2,8 +2,9 @@
 // makes the calls that a user would, and claims a rule from NOTES.md. The limits are written out
 // again on purpose, so that a slip in the code's constants breaks a proof.
 
+import vectors { vec3 }
 import ./core/steady { Steady }
-import ./motion { Gesture, Orientation, Sample, Tracker, Vector }
+import ./motion { Correction, Gesture, Orientation, Sample, Tracker, Vector }
 
 // Whether a sample turned the screen.
 fn turns(edit tracker: Tracker, sample: Sample) -> Bool {
@@ -17,15 +18,88 @@ fn gesture_at(edit tracker: Tracker, sample: Sample) -> Gesture? {
   update.gesture
 }
 
+// What the tracker should make of its next sample.
+fn corrected(tracker: Tracker, sample: Sample) -> Vector {
+  Correction { gain, offset } = tracker.correction()
+  raw = sample.acceleration
+  vec3((raw.x - offset.x) / gain.x, (raw.y - offset.y) / gain.y, (raw.z - offset.z) / gain.z)
+}
+
+pub type Input = sample(Sample) | call(Call)
+
+pub type Call =
+  | set_touches(Size)
+  | start_calibration
+  | cancel_calibration
+  | set_correction(Correction)
+
+// Returns whether the call ended a calibration or changed the correction.
+fn interrupts(edit tracker: Tracker, call: Call) -> Bool {
+  spec earlier = old tracker
+  claim tracker.latest_time() == earlier.latest_time()
+  claim if result {
+    tracker.has_nothing_under_way()
+  } else {
+    identical(tracker.flip_state(), earlier.flip_state())
+      and identical(tracker.lift_state(), earlier.lift_state())
+      and (tracker.settling_state().candidate is none
+        or identical(tracker.settling_state(), earlier.settling_state()))
+      and (is_calibrating(tracker) or not is_calibrating(earlier))
+  }
+
+  was_calibrating = is_calibrating(tracker)
+  before = tracker.correction()
+  match call {
+    :set_touches(count) => tracker.set_touches(count)
+    :start_calibration => tracker.start_calibration()
+    :cancel_calibration => tracker.cancel_calibration()
+    :set_correction(correction) => tracker.set_correction(correction) catch _ {}
+  }
+
+  (was_calibrating and not is_calibrating(tracker)) or tracker.correction() != before
+}
+
+fn is_calibrating(tracker: Tracker) -> Bool { tracker.calibration() == :running }
+
+pub fn reads_the_corrected_sample(edit tracker: Tracker, sample: Sample) {
+  claim if succeeds {
+    identical(tracker.latest_acceleration(), some(corrected(old tracker, sample)))
+  }
+
+  _ = tracker.add(sample)
+}
+
+pub fn no_correction_changes_no_sample(sample: Sample) -> Vector {
+  claim if sample.acceleration.is_finite() { result == sample.acceleration }
+
+  corrected(Tracker.new(), sample)
+}
+
+// Whatever samples come, a calibration that fails or is cancelled leaves the correction as it was.
+pub fn only_success_changes_the_correction(edit tracker: Tracker, samples: [Sample]) {
+  claim tracker.calibration() == :succeeded
+    or identical(tracker.correction(), (old tracker).correction())
+
+  tracker.start_calibration()
+  for sample in samples {
+    invariant tracker.calibration() == :succeeded
+      or identical(tracker.correction(), (old tracker).correction())
+
+    _ = tracker.add(sample) catch _ { continue }
+  }
+
+  tracker.cancel_calibration()
+}
+
 pub fn stays_put_when_flat(edit tracker: Tracker, sample: Sample) -> Bool {
-  claim if is_nearly_flat(sample.acceleration) { not result }
+  claim if is_nearly_flat(corrected(old tracker, sample)) { not result }
   claim if tracker.gravity() is some(gravity) and is_nearly_flat(gravity) { not result }
 
   turns(edit tracker, sample)
 }
 
 pub fn stays_put_when_pushed_level(edit tracker: Tracker, sample: Sample) -> Bool {
-  claim if could_be_pushed_level(sample.acceleration) { not result }
+  claim if could_be_pushed_level(corrected(old tracker, sample)) { not result }
 
   turns(edit tracker, sample)
 }
@@ -39,8 +113,9 @@ pub fn stays_put_when_moved_hard(edit tracker: Tracker, sample: Sample) -> Bool 
 // A sample within 22.5° of a boundary is outside every orientation, so a wobble there does nothing.
 // That angle is in the screen's plane, so it only limits a wobble because the sample is raised too.
 pub fn only_turns_well_past_a_boundary(edit tracker: Tracker, sample: Sample) -> Bool {
+  spec acceleration = corrected(old tracker, sample)
   claim if result and tracker.locked_to() is none {
-    is_held_in(tracker.orientation(), sample.acceleration) and is_raised(sample.acceleration)
+    is_held_in(tracker.orientation(), acceleration) and is_raised(acceleration)
   }
 
   turns(edit tracker, sample)
@@ -48,15 +123,23 @@ pub fn only_turns_well_past_a_boundary(edit tracker: Tracker, sample: Sample) ->
 
 // Returns false if the screen turns, or there's a flip or a lift, less than 350 ms after a movement
 // of 8 m/s². That covers the first strokes of a shake, before it's recognized.
-pub fn waits_between_strokes(edit tracker: Tracker, samples: [Sample]) -> Bool {
+pub fn waits_between_strokes(edit tracker: Tracker, inputs: [Input]) -> Bool {
   claim result
 
   var last_moved: Duration? = none
-  for sample in samples {
+  for input in inputs {
     invariant if last_moved is some(moved) {
       tracker.latest_time() is some(now)
         and moved <= now
         and tracker.shake_state().calm_for <= now - moved
+    }
+
+    sample = match input {
+      :sample(next) => next
+      :call(call) => {
+        _ = interrupts(edit tracker, call)
+        continue
+      }
     }
 
     before = tracker.orientation()
@@ -70,10 +153,8 @@ pub fn waits_between_strokes(edit tracker: Tracker, samples: [Sample]) -> Bool {
   true
 }
 
-pub type Input = sample(Sample) | touches(Size)
-
 // Returns false if an unlocked screen ever turns to `target` before gravity has been there, raised,
-// for 300 ms with no touch and no gap.
+// for 300 ms with no touch, gap, calibration or change of correction.
 pub fn waits_for_a_pose_to_settle(
   edit tracker: Tracker,
   target: Orientation,
@@ -90,24 +171,24 @@ pub fn waits_for_a_pose_to_settle(
     invariant is_touched == tracker.is_touched()
     invariant if is_touched { tracker.settling_state().candidate is none }
     invariant if held_since is some(held) { now is some(time) and held <= time }
-    invariant if tracker.settling_state().candidate == target {
+    invariant if tracker.settling_state().candidate == target and not is_calibrating(tracker) {
       has_lasted(tracker.settling_state().steady, held_since, now)
     }
 
     match input {
-      :touches(count) => {
-        tracker.set_touches(count)
-        is_touched = count > 0
-        if is_touched { held_since = none }
+      :call(call) => {
+        if call is :set_touches(count) { is_touched = count > 0 }
+        if interrupts(edit tracker, call) or is_touched { held_since = none }
       }
       :sample(sample) => {
+        was_calibrating = is_calibrating(tracker)
         before = tracker.orientation()
         update = tracker.add(sample) catch _ { continue }
         gravity = tracker.gravity() else return false
         if is_gap(now, sample.at) { held_since = none }
         now = sample.at
         is_held = is_raised(gravity) and is_held_in(target, gravity) and not is_touched
-        held_since = if is_held { held_since else sample.at } else { none }
+        held_since = if is_held and not was_calibrating { held_since else sample.at } else { none }
         if update.orientation == target and before != target {
           held = held_since else return false
           if sample.at - held < 300ms { return false }
@@ -122,7 +203,7 @@ pub fn waits_for_a_pose_to_settle(
 // Returns the suggestion after a sample.
 pub fn keeps_a_suggestion_until_flat(edit tracker: Tracker, sample: Sample) -> Orientation? {
   claim if succeeds and tracker.gravity() is some(gravity) {
-    if is_nearly_flat(gravity) {
+    if is_nearly_flat(gravity) or is_calibrating(old tracker) {
       result is none
     } else if tracker.is_touched() {
       result == (old tracker).suggestion()
@@ -132,8 +213,8 @@ pub fn keeps_a_suggestion_until_flat(edit tracker: Tracker, sample: Sample) -> O
   tracker.add(sample).suggestion
 }
 
-// Two trackers that have had the same samples report the same gesture, and still agree afterward,
-// whatever their touches, locks and screens.
+// Two trackers that have had the same samples, corrections and calibrations report the same
+// gesture, and still agree afterward, whatever their touches, locks and screens.
 pub fn touches_hide_no_gesture(edit one: Tracker, edit other: Tracker, sample: Sample) -> Bool {
   claim if (old one).senses_like(old other) { result and one.senses_like(other) }
 
@@ -141,17 +222,25 @@ pub fn touches_hide_no_gesture(edit one: Tracker, edit other: Tracker, sample: S
 }
 
 // Counts the shakes that are reported until half a second passes with no movement of 8 m/s².
-pub fn reports_one_shake_once(edit tracker: Tracker, samples: [Sample]) -> Int {
+pub fn reports_one_shake_once(edit tracker: Tracker, inputs: [Input]) -> Int {
   claim result <= 1
 
   var shakes = 0, last_moved = 0s
-  for sample in samples {
+  for input in inputs {
     invariant shakes == 0
       or (shakes == 1
         and tracker.is_shaking()
         and tracker.latest_time() is some(now)
         and last_moved <= now
         and tracker.shake_state().calm_for <= now - last_moved)
+
+    sample = match input {
+      :sample(next) => next
+      :call(call) => {
+        _ = interrupts(edit tracker, call)
+        continue
+      }
+    }
 
     update = tracker.add(sample) catch _ { continue }
     if is_moving(tracker, 8.0) { last_moved = sample.at }
@@ -163,12 +252,13 @@ pub fn reports_one_shake_once(edit tracker: Tracker, samples: [Sample]) -> Int {
 }
 
 // A burst is movements of 12 m/s² or more, with at most 350 ms between them. This returns false if
-// a shake is ever reported other than at such a movement, 400 ms or more into its burst.
-pub fn ignores_a_bump(samples: [Sample]) -> Bool {
+// a shake is ever reported other than at such a movement, 400 ms or more into its burst. A
+// sample during a calibration ends a burst.
+pub fn ignores_a_bump(inputs: [Input]) -> Bool {
   claim result
 
   var tracker = Tracker.new(), burst: Burst? = none
-  for sample in samples {
+  for input in inputs {
     invariant if tracker.shake_state().run is some(run) {
       burst is some(hits)
         and tracker.latest_time() is some(now)
@@ -182,9 +272,20 @@ pub fn ignores_a_bump(samples: [Sample]) -> Bool {
       tracker.latest_time() is some(now) and hits.first <= hits.last <= now
     }
 
+    sample = match input {
+      :sample(next) => next
+      :call(call) => {
+        _ = interrupts(edit tracker, call)
+        continue
+      }
+    }
+
+    was_calibrating = is_calibrating(tracker)
     update = tracker.add(sample) catch _ { continue }
     var lasted = 0s
-    if is_moving(tracker, 12.0) {
+    if was_calibrating {
+      burst = none
+    } else if is_moving(tracker, 12.0) {
       first = if burst is some(hits) and sample.at - hits.last <= 350ms {
         hits.first
       } else {
@@ -209,6 +310,7 @@ pub fn needs_four_strokes(samples: [Sample]) -> Bool {
 
   var tracker = Tracker.new(), latest: Stroke? = none
   for sample in samples {
+    invariant not is_calibrating(tracker)
     invariant if latest is some(stroke) {
       tracker.latest_time() is some(now) and stroke.at <= now and stroke.number >= 1
     }
@@ -280,33 +382,58 @@ pub fn ignores_what_dies_away(edit tracker: Tracker, knock: Sample, samples: [Sa
 }
 
 // Checks each flip that's reported. The screen was in view at most 3 s before, and since any
-// earlier flip or gap. Gravity has been face down for 300 ms, and the sample is face down too.
-pub fn only_reports_a_real_flip(edit tracker: Tracker, samples: [Sample]) -> Bool {
+// earlier flip, gap, calibration or change of correction. Gravity has been face down for 300 ms,
+// and the sample is face down too.
+// Gravity lags, so after a calibration or a change, a sample has to have been in view as well.
+pub fn only_reports_a_real_flip(edit tracker: Tracker, inputs: [Input]) -> Bool {
   claim result
 
   tracker.restart()
   var now: Duration? = none, viewed_at: Duration? = none, down_since: Duration? = none
-  for sample in samples {
+  var needs_look = false
+  for input in inputs {
     invariant now == tracker.latest_time()
-    invariant if tracker.flip_state().since_in_view is some(since) {
+    invariant if tracker.flip_state().since_in_view is some(since) and not is_calibrating(tracker) {
       now is some(time) and viewed_at is some(viewed) and viewed <= time and time - viewed <= since
     }
 
     invariant if down_since is some(down) { now is some(time) and down <= time }
-    invariant has_lasted(tracker.flip_state().rest, down_since, now)
+    invariant is_calibrating(tracker) or has_lasted(tracker.flip_state().rest, down_since, now)
+    invariant if needs_look {
+      is_calibrating(tracker) or tracker.flip_state().needs_fresh_look
+    }
 
+    invariant if tracker.flip_state().needs_fresh_look {
+      tracker.flip_state().since_in_view is none and tracker.flip_state().rest.anchor is none
+    }
+
+    sample = match input {
+      :sample(next) => next
+      :call(call) => {
+        if interrupts(edit tracker, call) {
+          (viewed_at, down_since, needs_look) = (none, none, true)
+        }
+
+        continue
+      }
+    }
+
+    was_calibrating = is_calibrating(tracker)
+    acceleration = corrected(tracker, sample)
     update = tracker.add(sample) catch _ { continue }
     gravity = tracker.gravity() else return false
-    if is_gap(now, sample.at) { (viewed_at, down_since) = (none, none) }
+    if is_gap(now, sample.at) { (viewed_at, down_since, needs_look) = (none, none, false) }
+    if is_in_view(acceleration) { needs_look = false }
     now = sample.at
     if is_in_view(gravity) { viewed_at = sample.at }
     down_since = if is_face_down(gravity) { down_since else sample.at } else { none }
+    if was_calibrating { (viewed_at, down_since, needs_look) = (none, none, true) }
 
     if update.gesture == :flip {
       viewed = viewed_at else return false
       down = down_since else return false
       if sample.at - viewed > 3s or sample.at - down < 300ms { return false }
-      if not is_face_down(sample.acceleration) { return false }
+      if needs_look or not is_face_down(acceleration) { return false }
       viewed_at = none
     }
   }
@@ -315,26 +442,36 @@ pub fn only_reports_a_real_flip(edit tracker: Tracker, samples: [Sample]) -> Boo
 }
 
 // Checks each lift that's reported. The device lay flat and still at most 3 s before, and since any
-// earlier lift or gap. Gravity has been raised and in view for 300 ms, and the sample is in view
-// and not flat.
-pub fn only_reports_a_real_lift(edit tracker: Tracker, samples: [Sample]) -> Bool {
+// earlier lift, gap, calibration or change of correction. Gravity has been raised and in view for
+// 300 ms, and the sample is in view and not flat.
+pub fn only_reports_a_real_lift(edit tracker: Tracker, inputs: [Input]) -> Bool {
   claim result
 
   tracker.restart()
   var now: Duration? = none, rest: Rest? = none
   var rested_at: Duration? = none, up_since: Duration? = none
-  for sample in samples {
+  for input in inputs {
     invariant now == tracker.latest_time()
-    invariant identical(tracker.lift_state().rest.anchor, rest?.gravity)
+    invariant is_calibrating(tracker) or identical(tracker.lift_state().rest.anchor, rest?.gravity)
     invariant if rest is some(still) { now is some(time) and still.since <= time }
-    invariant has_lasted(tracker.lift_state().rest, rest?.since, now)
-    invariant if tracker.lift_state().since_rest is some(since) {
+    invariant is_calibrating(tracker) or has_lasted(tracker.lift_state().rest, rest?.since, now)
+    invariant if tracker.lift_state().since_rest is some(since) and not is_calibrating(tracker) {
       now is some(time) and rested_at is some(rested) and rested <= time and time - rested <= since
     }
 
     invariant if up_since is some(up) { now is some(time) and up <= time }
-    invariant has_lasted(tracker.lift_state().look, up_since, now)
+    invariant is_calibrating(tracker) or has_lasted(tracker.lift_state().look, up_since, now)
 
+    sample = match input {
+      :sample(next) => next
+      :call(call) => {
+        if interrupts(edit tracker, call) { (rest, rested_at, up_since) = (none, none, none) }
+        continue
+      }
+    }
+
+    was_calibrating = is_calibrating(tracker)
+    acceleration = corrected(tracker, sample)
     update = tracker.add(sample) catch _ { continue }
     gravity = tracker.gravity() else return false
     if is_gap(now, sample.at) { (rest, rested_at, up_since) = (none, none, none) }
@@ -353,12 +490,14 @@ pub fn only_reports_a_real_lift(edit tracker: Tracker, samples: [Sample]) -> Boo
       none
     }
 
+    if was_calibrating { (rest, rested_at, up_since) = (none, none, none) }
+
     if update.gesture == :lift {
       rested = rested_at else return false
       up = up_since else return false
       if sample.at - rested > 3s or sample.at - up < 300ms { return false }
-      if not is_in_view(sample.acceleration) or is_nearly_flat(sample.acceleration) { return false }
-      if could_be_pushed_level(sample.acceleration) { return false }
+      if not is_in_view(acceleration) or is_nearly_flat(acceleration) { return false }
+      if could_be_pushed_level(acceleration) { return false }
       rested_at = none
     }
   }
@@ -376,7 +515,7 @@ pub fn ignores_a_swing(edit tracker: Tracker, samples: [Sample]) -> Bool {
     invariant if flat_at is some(flat) {
       tracker.latest_time() is some(now)
         and flat <= now
-        and tracker.lift_state().since_flat <= now - flat
+        and (is_calibrating(tracker) or tracker.lift_state().since_flat <= now - flat)
     }
 
     update = tracker.add(sample) catch _ { continue }
