@@ -449,6 +449,7 @@ internal spec fn Tracker.settling_state(self) -> Settling { @settling }
 internal spec fn Tracker.shake_state(self) -> Shake { @shake }
 internal spec fn Tracker.flip_state(self) -> Flip { @flip }
 internal spec fn Tracker.lift_state(self) -> Lift { @lift }
+internal spec fn Tracker.sides_state(self) -> Sides { @sides }
 
 // Whether no turn, flip or lift has begun.
 internal spec fn Tracker.has_nothing_under_way(self) -> Bool {

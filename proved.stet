@@ -82,9 +82,6 @@ pub fn only_success_changes_the_correction(edit tracker: Tracker, samples: [Samp
 
   tracker.start_calibration()
   for sample in samples {
-    invariant tracker.calibration() == :succeeded
-      or identical(tracker.correction(), (old tracker).correction())
-
     _ = tracker.add(sample) catch _ { continue }
   }
 
@@ -218,7 +215,11 @@ pub fn keeps_a_suggestion_until_flat(edit tracker: Tracker, sample: Sample) -> O
 pub fn touches_hide_no_gesture(edit one: Tracker, edit other: Tracker, sample: Sample) -> Bool {
   claim if (old one).senses_like(old other) { result and one.senses_like(other) }
 
-  gesture_at(edit one, sample) == gesture_at(edit other, sample)
+  spec agreed = one.senses_like(other)
+  is_same = gesture_at(edit one, sample) == gesture_at(edit other, sample)
+  prove if agreed { identical(one.sides_state(), other.sides_state()) }
+  prove if agreed { one.calibration() == other.calibration() }
+  is_same
 }
 
 // Counts the shakes that are reported until half a second passes with no movement of 8 m/s².
