@@ -188,3 +188,14 @@ test "a neutral pose outlasts a calibration" {
   expect rig.has_found(sensor_s, 0.001, 0.001)
   expect rig.tracker.tilt() is some(tilt) and tilt.right.hypot(tilt.forward) < 0.01
 }
+
+test "an elevator misleads it, as README.md warns" {
+  var rig = calibrating(Correction {})
+  rig.push(2s, _ => vec3(0.0, 0.0, 1.0))
+  rig.rest_on(six_sides[1..])
+  expect rig.has_found(
+    Correction { gain: vec3(1.0, 1.0, 1.05), offset: vec3(0.0, 0.0, 0.5) },
+    0.002,
+    0.002,
+  )
+}
