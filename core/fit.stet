@@ -4,7 +4,6 @@
 // 1 g times its gains. Written as ax² + by² + cz² + dx + ey + fz = 1, that's linear in its six
 // unknowns, so the answer is exact however crooked the poses were.
 
-import arrays
 import vectors { vec3 }
 import ./correction { Correction, is_within_limits, nearest_within_limits }
 import ./gravity { Vector, standard_gravity }
@@ -22,9 +21,11 @@ pub fn fit(readings: [Vector; 6]) -> Correction? {
       and readings.all(raw => (found.apply(raw).length() - 9.80665).abs() <= 1e-9)
   }
 
-  [a, b, c, d, e, f] = solve(arrays.map(readings, equation_for))
-  squares = vec3(a, b, c)
-  offset = vec3(d, e, f).over(squares) * -0.5
+  var rows: [Equation; 6] = [[0.0; 7]; 6]
+  for i, raw in readings { rows[i] = equation_for(raw) }
+  solve(edit rows)
+  squares = vec3(rows[0][6], rows[1][6], rows[2][6])
+  offset = vec3(rows[3][6], rows[4][6], rows[5][6]).over(squares) * -0.5
   total = 1.0 + squares.dot(offset.times(offset))
   gain = squares.map(square => (total / square).sqrt()) / standard_gravity
 
@@ -39,16 +40,17 @@ fn equation_for(raw: Vector) -> Equation {
   [raw.x * raw.x, raw.y * raw.y, raw.z * raw.z, raw.x, raw.y, raw.z, 1.0]
 }
 
-// Gauss-Jordan elimination, with the largest pivot in each column.
-fn solve(equations: [Equation; 6]) -> [F64; 6] {
-  var rows = equations
+// Gauss-Jordan elimination, with the largest pivot in each column. It leaves each row's total as
+// the value of its unknown.
+fn solve(edit rows: [Equation; 6]) {
   for column in 0..6 {
     for row in column + 1..6 {
       if rows[row][column].abs() > rows[column][column].abs() { rows.swap(row, column) }
     }
 
     divisor = rows[column][column]
-    pivot = arrays.map(rows[column], factor => factor / divisor)
+    var pivot = rows[column]
+    for edit factor in pivot { factor /= divisor }
     for edit row in rows {
       share = row[column]
       for i in 0..7 { row[i] -= share * pivot[i] }
@@ -56,6 +58,4 @@ fn solve(equations: [Equation; 6]) -> [F64; 6] {
 
     rows[column] = pivot
   }
-
-  arrays.map(rows, row => row[6])
 }

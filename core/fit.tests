@@ -32,11 +32,15 @@ fn reading_of(sensor: Correction, side: Vector, lean: Lean) -> Vector {
   direction * low
 }
 
-fn readings_of(sensor: Correction, leans: [Lean; 6]) -> [Vector; 6] {
-  arrays.map([0, 1, 2, 3, 4, 5], i => reading_of(sensor, sides[i], leans[i]))
+fn six(reading: fn(Int) -> Vector) -> [Vector; 6] {
+  [reading(0), reading(1), reading(2), reading(3), reading(4), reading(5)]
 }
 
-fn is_found(sensor: Correction, leans: [Lean; 6]) -> Bool {
+fn readings_of(sensor: Correction, leans: [Lean]) -> [Vector; 6] {
+  six(i => reading_of(sensor, sides[i], leans[i]))
+}
+
+fn is_found(sensor: Correction, leans: [Lean]) -> Bool {
   found = fit(readings_of(sensor, leans)) else return false
   (found.gain - sensor.gain).length() <= 1e-9 and (found.offset - sensor.offset).length() <= 1e-9
 }
@@ -46,16 +50,16 @@ test "any sensor within the limits is found, however crooked the poses" (
   offsets: [Tenths; 3],
   leans: [Lean; 6],
 ) {
-  [gx, gy, gz] = arrays.map(gains, part => F64(80 + 4 * part) / 100.0)
-  [ox, oy, oz] = arrays.map(offsets, part => F64(4 * part - 20) / 10.0)
-  expect is_found(Correction { gain: vec3(gx, gy, gz), offset: vec3(ox, oy, oz) }, leans)
+  gain = vec3(F64(gains[0]), F64(gains[1]), F64(gains[2])).map(part => (80.0 + 4.0 * part) / 100.0)
+  offset = vec3(F64(offsets[0]), F64(offsets[1]), F64(offsets[2])).map(part => (part - 5.0) / 2.5)
+  expect is_found(Correction { gain, offset }, leans)
 }
 
 test "so is one that's at every limit" (headings: [Tenths; 6]) {
   gain = vec3(each(0.8, 1.2), each(0.8, 1.2), each(0.8, 1.2))
   offset = vec3(each(-2.0, 2.0), each(-2.0, 2.0), each(-2.0, 2.0))
   angle: Tenths = each(0, 10)
-  expect is_found(Correction { gain, offset }, arrays.map(headings, heading => (angle, heading)))
+  expect is_found(Correction { gain, offset }, headings.map(heading => (angle, heading)))
 }
 
 test "one that's just past a limit isn't" (leans: [Lean; 6]) {
@@ -66,12 +70,12 @@ test "one that's just past a limit isn't" (leans: [Lean; 6]) {
 }
 
 test "readings that are on no ellipsoid, or aren't in m/s², have no correction" {
-  expect fit(arrays.map(sides, side => side * 0.0)) is none
+  expect fit(six(i => sides[i] * 0.0)) is none
   expect fit(sides) is none
-  expect fit(arrays.map(sides, side => side * 1e6)) is none
+  expect fit(six(i => sides[i] * 1e6)) is none
   expect fit([vec3(0.0, 0.0, 9.80665); 6]) is none
 
-  var lopsided = arrays.map(sides, side => side * 9.80665)
+  var lopsided = six(i => sides[i] * 9.80665)
   lopsided[0] = vec3(30.0, 0.0, 100.0)
   expect fit(lopsided) is none
 }

@@ -1,6 +1,5 @@
 // A simulated device with a noisy sensor, which the tests turn, shake and carry about.
 
-import arrays
 import math { tau }
 import motion { Correction, Gesture, Orientation, Sample, Tracker, Vector }
 import random
@@ -47,8 +46,8 @@ pub const sensor_s = Correction { gain: vec3(1.03, 0.97, 1.04), offset: vec3(0.3
 
 // Draws from the whole range of corrections.
 pub fn any_correction(parts: [Percent; 6]) -> Correction {
-  gains = arrays.map(parts, part => F64(800 + 4 * part) / 1000.0)
-  offsets = arrays.map(parts, part => between(-2.0, 2.0, part))
+  gains = parts.map(part => F64(800 + 4 * part) / 1000.0)
+  offsets = parts.map(part => between(-2.0, 2.0, part))
   Correction {
     gain: vec3(gains[0], gains[1], gains[2]),
     offset: vec3(offsets[3], offsets[4], offsets[5]),
