@@ -1,8 +1,7 @@
 # Notes
 
 ## Open questions
-- **When `allow` has to turn the screen during a calibration, may it go by how the device is held?** The ticket says that `allow` works as usual, and also that nothing done with the device turns the screen. Here it does, since it's `allow` that turns the screen, and the prompts should be the right way up. That pose is forgotten when the calibration ends.
-- **Should a side be judged more loosely for a sensor that's far off?** Its 20° goes by raw samples, as the ticket says. So with offsets near 2 m/s² on every axis, a device that lies square can read more than 20° from its side, and has to be leaned before that side is taken.
+- **May unlocking turn the screen while the device is flat, shaken or touched?** The ticket says that it turns straight away, but a suggestion can be on offer at those times, and rule 1 forbids a turn then. Rule 1 is kept, so the turn waits, as an accepted suggestion does. An app whose switch unlocks with a finger still down sees the turn at the first sample after the finger lifts.
 
 ## Rules that must always hold
 1. My screen never turns while the device is nearly flat, being shaken or being touched, unless a new screen forbids its orientation.
@@ -15,6 +14,8 @@
 8. While I calibrate, nothing I do with the device turns the screen or counts as a gesture.
 9. A calibration that fails or is cancelled leaves my correction as it was.
 10. If I never calibrate or set a correction, every answer is as it was before there were corrections.
+11. When I unlock, I get the orientation that was on offer, without turning the device again. That's at once, unless rule 1 makes it wait.
+12. Unlocking never gives me an orientation that the screen doesn't allow.
 
 ## Other rules
 - "Nearly flat" is within 20° of level, face up or down. It's also whenever a whole 1 g points within 20° of straight through the screen, which is what such a device reads when it's pushed level. It stays so through a dip in the road, for up to 0.5 s.
@@ -31,6 +32,11 @@
 - A screen stays in view through a shake, but only comes into view while the device isn't being shaken. The 0.35 s after the first sample, a gap or a `restart` count as shaken.
 - After a flip, the screen has to be in view again before the next. After a lift, the device has to lie still again.
 - The neutral pose belongs to the device, and doesn't move when the screen turns. Tilt follows gravity, so it lags by about 0.2 s, and there's none in a fall.
+
+### A turn that unlocking has to wait for
+- Rotation is unlocked at once, and the suggestion goes. The screen turns at the first sample at which the device isn't flat, shaken or touched. After a gap or a `restart`, that's 0.35 s or more later.
+- It also waits through a calibration, and while the device is clearly held in another allowed orientation, so that the screen doesn't turn and turn straight back.
+- It's dropped if the device settles in another allowed orientation, a new screen forbids it, or rotation is locked again. That lock is in the orientation that's showing.
 
 ### The correction
 - A sample is corrected by subtracting each axis's offset and dividing by its gain. Gains run from 0.8 to 1.2, and offsets from -2 to 2 m/s². Everything goes by corrected samples, except refusing one and calibrating. Only `set_correction` and a calibration that succeeds change the correction.
@@ -56,3 +62,5 @@
 - **A bump that rings.** The line is drawn against the shake: one that's fading fast by its fourth stroke, and is over within a second, may be missed. Ringing that outlasts the limits in README.md still counts, and those are tighter between heavy steps, or if the sensor clips it. `strength_kept` in core/shake.stet sets the line.
 - **A wobble's width.** The band around a boundary is 45° of twist. A device that's held low crosses it with a much smaller rock from side to side: at 30° from level, a slow one of 15° each way turns the screen back and forth. A wider band there would make a low device harder to turn on purpose.
 - **Tilt on one's side.** If the neutral pose has a side edge within 26° of straight up, `right` grows as the screen turns to face the sky with the right edge on top, or the ground with it below. So two neutral poses on either side of 26° can swap `right` and `forward`, or reverse them. Following the edge's dip all the way would make the directions erratic near straight up.
+- **A new screen during a calibration.** When `allow` has to turn the screen, it goes by how the device is held, as usual, so that the prompts are the right way up. That pose is forgotten when the calibration ends.
+- **A side's 20°** goes by raw samples. The cost is that with offsets near 2 m/s² on every axis, a device that lies square can read more than 20° from its side, and has to be leaned before that side is taken.
