@@ -8,7 +8,7 @@ pub module
 must not panic
 
 import vectors { vec3 }
-import ./core/clearance { Clearance }
+import ./core/clearance { Clearance, seems_flat }
 import ./core/correction { convert, is_within_limits }
 import ./core/fit { fit }
 import ./core/flip { Flip }
@@ -101,6 +101,7 @@ pub type Tracker {
   sides: Sides = Sides.new(),
   latest: Latest? = none,
   clearance: Clearance = Clearance.new(),
+  was_off_level: Bool = false,  // At the latest sample. It outlasts a change of correction.
   settling: Settling = Settling.new(),
   shake: Shake = Shake.new(),
   flip: Flip = Flip.new(),
@@ -109,7 +110,7 @@ pub type Tracker {
   claim is_within_limits(@correction) and is_within_limits(@found else @correction)
 
   // Only these calls turn the screen, or change what the caller has said.
-  claim every pub method except [add, allow] { @orientation() == (old self).orientation() }
+  claim every pub method except [add, allow, unlock] { @orientation() == (old self).orientation() }
   claim every pub method except [set_touches] { @touches == old @touches }
   claim every pub method except [allow] { @allowed() == (old self).allowed() }
   claim every pub method except [lock, unlock, accept_suggestion] {
@@ -188,6 +189,7 @@ pub fn Tracker.add(edit self, sample: Sample) -> Update fails BadSample {
 
   reading = @read(sample)
   is_off_level = @clearance.follow(reading)
+  @was_off_level = is_off_level or (@was_off_level and not seems_flat(reading))
   gesture = @recognize(reading, is_off_level)
   @rotate(reading, is_off_level)
   if @is_calibrating() { @calibrate(sample.acceleration, reading.elapsed) }
@@ -286,10 +288,19 @@ pub fn Tracker.lock(edit self) {
   @screen.lock()
 }
 
+// Unlocks rotation, and turns the screen at once to any suggestion that's on offer, unless the
+// device is flat, shaken or touched.
 pub fn Tracker.unlock(edit self) {
   claim @locked_to() is none
 
-  @screen.unlock()
+  @screen.unlock(not @is_calibrating() and @is_free_to_turn())
+}
+
+// Whether the device isn't flat, shaken or touched, for a turn between samples. The correction may
+// have changed since the latest, so its reading is judged again.
+fn Tracker.is_free_to_turn(self) -> Bool {
+  latest = @latest else return false
+  @touches == 0 and not @shake.is_agitated() and @was_off_level and not seems_flat(latest.reading)
 }
 
 // Locks rotation in the suggested orientation, or returns false if there's no suggestion. The
@@ -374,6 +385,7 @@ pub fn Tracker.restart(edit self) {
   claim @is_shaking() == (old self).is_shaking()
 
   @latest = none
+  @was_off_level = false
   @sides.interrupt()
   @clearance = Clearance.new()
   @settling = Settling.new()

@@ -40,3 +40,8 @@ pub fn Clearance.follow(edit self, reading: Reading) -> Bool {
   // Gravity lags when the device is laid down, so the sample has to agree.
   is_past_a_dip and shortfall > 0.0 and not suggests_flat(reading.acceleration)
 }
+
+// Whether this reading alone shows the device to be flat, or flat and pushed along.
+pub fn seems_flat(reading: Reading) -> Bool {
+  suggests_flat(reading.gravity) or suggests_flat(reading.acceleration)
+}

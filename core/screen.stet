@@ -56,7 +56,11 @@ pub fn Screen.allow(edit self, orientations: [Orientation]) fails NothingAllowed
 
 pub fn Screen.lock(edit self) { @locked_to = @locked_to else @orientation }
 
-pub fn Screen.unlock(edit self) { @locked_to = none }
+// Takes any suggestion, if the screen is free to turn.
+pub fn Screen.unlock(edit self, is_free: Bool) {
+  if is_free { @orientation = @suggestion() else @orientation }
+  @locked_to = none
+}
 
 pub fn Screen.suggestion(self) -> Orientation? {
   held = try among(@allowed, @held)

@@ -13,8 +13,8 @@ fn locked_and_turned() -> Rig {
 test "a locked screen only suggests, until it's unlocked" {
   var rig = locked_and_turned()
   expect rig.turns == [] and rig.suggestion == :landscape_left
-  rig.tracker.unlock()
-  expect rig.tracker.suggestion() is none
+  rig.unlock()
+  expect rig.turns == [:landscape_left] and rig.tracker.suggestion() is none
   rig.hold(20ms)
   expect rig.turns == [:landscape_left]
 }

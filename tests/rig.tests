@@ -133,6 +133,13 @@ pub fn Rig.rest_on(edit self, poses: [Attitude]) {
   }
 }
 
+// Unlocks rotation, and records any turn that the call makes.
+pub fn Rig.unlock(edit self) {
+  before = @tracker.orientation()
+  @tracker.unlock()
+  if @tracker.orientation() != before { @turns.push(@tracker.orientation()) }
+}
+
 // Locks the screen, and leaves it waiting to go back to the user's choice from another orientation.
 pub fn Rig.owe_a_turn(edit self) {
   @tracker.lock()

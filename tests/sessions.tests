@@ -37,7 +37,7 @@ fn Rig.perform(edit self, step: Step) {
     :touch(is_down) => @tracker.set_touches(if is_down { 1 } else { 0 })
     :allow(first, second) => @tracker.allow([first, second])
     :lock => @tracker.lock()
-    :unlock => @tracker.unlock()
+    :unlock => @unlock()
     :accept => _ = @tracker.accept_suggestion()
   }
 }

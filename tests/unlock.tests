@@ -1,0 +1,185 @@
+// Unlocking takes the suggestion.
+
+import motion { Correction, Orientation }
+import vectors { vec3 }
+import ./rig { Attitude, Rig, is_near, sensor_s }
+
+// Twists the device to each angle in 0.5 s, at 60° from level, and holds it there for 2 s.
+fn Rig.twist(edit self, rolls: [F64]) {
+  @rest_on(rolls.map(roll => Attitude { incline: 60.0, roll }))
+}
+
+// It was locked in portrait, and then twisted. The sensor is perfect.
+fn locked_and_twisted(rolls: [F64]) -> Rig {
+  var rig = Rig.with_sensor(Correction {}, Attitude { incline: 60.0 })
+  rig.hold(2s)
+  rig.tracker.lock()
+  rig.twist(rolls)
+  rig
+}
+
+fn Rig.is_tilted(self, right: F64, forward: F64) -> Bool {
+  @tracker.tilt() is some(tilt)
+    and tilt.right.is_near(right, 0.1)
+    and tilt.forward.is_near(forward, 0.1)
+}
+
+test "unlocking takes the suggestion before the next sample, and tilt follows" {
+  var rig = locked_and_twisted([90.0])
+  expect rig.suggestion == :landscape_left and rig.is_tilted(-60.0, 0.0)
+  rig.unlock()
+  expect rig.tracker.orientation() == :landscape_left and rig.is_tilted(0.0, -60.0)
+  expect rig.tracker.locked_to() is none and rig.tracker.suggestion() is none
+  rig.hold(5s)
+  expect rig.turns == [:landscape_left] and rig.gestures == []
+}
+
+test "it does so with a relaxed grip, and later turns are as usual" {
+  var rig = locked_and_twisted([90.0, 55.0])
+  expect is_near(rig.tracker.gravity(), vec3(6.957, 4.871, 4.903), 0.01)
+  expect rig.suggestion == :landscape_left
+  rig.unlock()
+  expect rig.tracker.orientation() == :landscape_left
+  rig.hold(5s)
+  expect rig.turns == [:landscape_left]
+
+  rig.turn_to(Attitude { incline: 60.0 }, 500ms)
+  rig.hold(1s)
+  expect rig.turns == [:landscape_left, :portrait]
+  rig.unlock()
+  rig.hold(5s)
+  expect rig.turns == [:landscape_left, :portrait] and rig.tracker.locked_to() is none
+}
+
+test "with nothing suggested, the screen stays put" {
+  var rig = locked_and_twisted([55.0])
+  expect rig.suggestion is none
+  rig.unlock()
+  rig.hold(5s)
+  expect rig.turns == [] and rig.tracker.locked_to() is none
+}
+
+test "a suggestion that the screen no longer allows isn't taken" {
+  var rig = locked_and_twisted([90.0])
+  rig.tracker.allow([:portrait, :landscape_right])
+  expect rig.tracker.suggestion() is none
+  rig.unlock()
+  rig.hold(5s)
+  expect rig.turns == [] and rig.tracker.orientation() == :portrait
+}
+
+test "only the latest suggestion is taken" {
+  var rig = locked_and_twisted([90.0, 180.0])
+  expect rig.suggestion == :upside_down
+  rig.unlock()
+  expect rig.turns == [:upside_down]
+  rig.hold(5s)
+  expect rig.turns == [:upside_down]
+}
+
+test "locking again straight away keeps the new orientation" {
+  var rig = locked_and_twisted([90.0])
+  rig.unlock()
+  rig.tracker.lock()
+  expect rig.tracker.locked_to() == :landscape_left and rig.tracker.suggestion() is none
+  rig.twist([0.0])
+  expect rig.turns == [:landscape_left] and rig.suggestion == :portrait
+}
+
+test "a suggestion that was withdrawn on a table isn't taken" {
+  var rig = locked_and_twisted([90.0, 55.0])
+  rig.rest_on([Attitude { incline: 0.0, roll: 55.0 }, Attitude { incline: 60.0, roll: 55.0 }])
+  rig.unlock()
+  rig.hold(5s)
+  expect rig.turns == []
+}
+
+test "nor is one that a calibration withdrew" {
+  var rig = locked_and_twisted([90.0, 55.0])
+  rig.tracker.start_calibration()
+  rig.hold(each(0s, 1s))
+  if each(false, true) { rig.tracker.cancel_calibration() }
+  rig.unlock()
+  rig.tracker.cancel_calibration()
+  rig.hold(5s)
+  expect rig.turns == [] and rig.tracker.locked_to() is none
+}
+
+test "a tap that has ended doesn't delay the turn" {
+  var rig = locked_and_twisted([90.0, 55.0])
+  rig.tracker.set_touches(1)
+  rig.hold(100ms)
+  rig.tracker.set_touches(0)
+  rig.unlock()
+  expect rig.turns == [:landscape_left]
+}
+
+test "nor does a new correction" {
+  var rig = locked_and_twisted([90.0, 55.0])
+  rig.tracker.set_correction(sensor_s)
+  rig.hold(each(0s, 20ms, 100ms))
+  rig.unlock()
+  expect rig.turns == [:landscape_left]
+}
+
+// Each way that a suggestion can be on offer while the screen mustn't turn.
+type Hindrance = touch | knock | shake | laying_down | push | dip | new_correction | restart | gap
+
+// Landscape left is on offer, the grip is relaxed, and the screen isn't free to turn.
+fn hindered(hindrance: Hindrance) -> Rig {
+  var rig = locked_and_twisted([90.0, 55.0])
+  match hindrance {
+    :touch => rig.tracker.set_touches(1)
+    :knock => {
+      rig.push(20ms, _ => vec3(15.0, 0.0, 0.0))
+      rig.hold(340ms)
+    }
+    :shake => rig.shake(1s)
+    :laying_down => {
+      rig.rest_on([Attitude { incline: 30.0, roll: 55.0 }])
+      rig.turn_to(Attitude { incline: 15.0, roll: 55.0 }, 100ms)
+    }
+    :push => rig.play(1s, _ => vec3(4.0, 3.0, 9.81))
+    :dip => {
+      rig.play(2s, _ => vec3(4.0, 3.0, 9.81))
+      rig.play(400ms, _ => vec3(4.0, 3.0, 8.3))
+    }
+    :new_correction => {
+      rig.rest_on([Attitude { incline: 30.0, roll: 55.0 }])
+      rig.tracker.set_correction(Correction { gain: vec3(1.0, 1.0, 0.9) })
+    }
+    :restart => rig.tracker.restart()
+    :gap => {
+      rig.now += 1s
+      rig.hold(20ms)
+    }
+  }
+
+  rig
+}
+
+test "unlocking doesn't turn the screen while the device is flat, shaken or touched" {
+  var rig = hindered(each(Hindrance.all))
+  expect rig.tracker.suggestion() == :landscape_left
+  rig.unlock()
+  expect rig.turns == [] and rig.tracker.locked_to() is none and rig.tracker.suggestion() is none
+}
+
+test "unlocking in the middle of a shake or a flip neither hides nor repeats it" {
+  var rig = locked_and_twisted([90.0])
+  shaken = each(0s, 250ms, 1s)
+  rig.shake(shaken)
+  rig.unlock()
+  rig.shake(1.25s - shaken)
+  rig.hold(1s)
+  expect rig.gestures == [:shake]
+
+  rig.tracker.lock()
+  rig.twist([0.0])
+  rig.turn_to(Attitude { incline: 120.0 }, 300ms)
+  rig.unlock()
+  expect rig.turns == [:landscape_left, :portrait]
+  rig.turn_to(Attitude { incline: 180.0 }, 200ms)
+  rig.hold(2s)
+  expect rig.gestures == [:shake, :flip]
+}
