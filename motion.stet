@@ -234,7 +234,12 @@ fn Tracker.rotate(edit self, reading: Reading, is_off_level: Bool) {
   if not is_off_level or @shake.is_agitated() { return }
 
   // `allow` needs to know how the device is held, even during a calibration.
-  if @is_calibrating() { @screen.note_pose(settled) } else { @screen.follow(settled) }
+  if @is_calibrating() {
+    @screen.note_pose(settled)
+  } else {
+    @screen.follow(settled)
+    @screen.catch_up(@settling.candidate)
+  }
 }
 
 fn Tracker.calibrate(edit self, raw: Vector, elapsed: Duration) {
@@ -288,12 +293,12 @@ pub fn Tracker.lock(edit self) {
   @screen.lock()
 }
 
-// Unlocks rotation, and turns the screen at once to any suggestion that's on offer, unless the
-// device is flat, shaken or touched.
+// Unlocks rotation, and turns the screen at once to any suggestion that's on offer. If the device
+// is flat, shaken or touched, that turn waits for the next sample at which it isn't.
 pub fn Tracker.unlock(edit self) {
   claim @locked_to() is none
 
-  @screen.unlock(not @is_calibrating() and @is_free_to_turn())
+  @screen.unlock(@suggestion(), @is_free_to_turn())
 }
 
 // Whether the device isn't flat, shaken or touched, for a turn between samples. The correction may

@@ -13,8 +13,12 @@ pub type Screen {
 
   // The user's choice, while rotation is locked. The screen returns to it whenever that's allowed.
   pub readonly locked_to: Orientation? = none,
+
+  // A suggestion that unlocking took, until the screen is free to turn to it.
+  pub readonly owed: Orientation? = none,
 }
   claim @allowed.has(@orientation)
+  claim if @owed is some(owed) { @allowed.has(owed) and @locked_to is none }
 
 pub data NothingAllowed {}
 
@@ -37,7 +41,21 @@ pub fn Screen.follow(edit self, settled: Orientation?) {
     }
 
   @note_pose(settled)
-  @orientation = among(@allowed, @locked_to else settled) else @orientation
+  if among(@allowed, @locked_to else settled) is some(target) { @turn_to(target) }
+}
+
+// Makes the turn that unlocking owes. That waits while the device is clearly in another allowed
+// orientation, since the screen would only turn back once it had settled there.
+pub fn Screen.catch_up(edit self, pose: Orientation?) {
+  owed = @owed else return
+  if pose == owed or among(@allowed, pose) is none { @turn_to(owed) }
+}
+
+fn Screen.turn_to(edit self, target: Orientation) {
+  proved require @allowed.has(target)
+
+  @orientation = target
+  @owed = none
 }
 
 // Notes how the device is held, without turning.
@@ -52,14 +70,19 @@ pub fn Screen.allow(edit self, orientations: [Orientation]) fails NothingAllowed
     else among(orientations, @held)
     else first
   @allowed = copy orientations
+  @owed = among(orientations, @owed)
 }
 
-pub fn Screen.lock(edit self) { @locked_to = @locked_to else @orientation }
+pub fn Screen.lock(edit self) {
+  @locked_to = @locked_to else @orientation
+  @owed = none
+}
 
-// Takes any suggestion, if the screen is free to turn.
-pub fn Screen.unlock(edit self, is_free: Bool) {
-  if is_free { @orientation = @suggestion() else @orientation }
+// Turns to `offer` now if the screen is free to, and otherwise owes that turn.
+pub fn Screen.unlock(edit self, offer: Orientation?, is_free: Bool) {
   @locked_to = none
+  target = among(@allowed, offer) else return
+  if is_free { @turn_to(target) } else { @owed = target }
 }
 
 pub fn Screen.suggestion(self) -> Orientation? {

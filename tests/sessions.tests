@@ -66,6 +66,29 @@ test "whatever came before, each shake counts and the screen still turns" (
   }
 }
 
+test "whatever came before, unlocking gives what's on offer to a device that's left as it is" (
+  steps: Steps,
+  quarters: Eighths,
+) {
+  var rig = Rig(face_up, 25)
+  for step in steps { rig.perform(step) }
+  rig.tracker.set_touches(0)
+  rig.tracker.lock()
+  for roll in [90.0 * F64(quarters), 90.0 * F64(quarters) + 35.0] {
+    rig.rest_on([Attitude { incline: 60.0, roll }])
+  }
+
+  before = rig.tracker.orientation()
+  wanted = rig.tracker.suggestion() else before
+  is_touched = each(false, true)
+  if is_touched { rig.tracker.set_touches(1) }
+  rig.unlock()
+  expect rig.tracker.orientation() == if is_touched { before } else { wanted }
+  rig.tracker.set_touches(0)
+  rig.hold(1s)
+  expect rig.tracker.orientation() == wanted and rig.tracker.allowed().has(wanted)
+}
+
 test "whatever is done during a calibration, there's no turn, suggestion or gesture" (
   before: Steps,
   during: Steps,

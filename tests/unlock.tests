@@ -165,6 +165,87 @@ test "unlocking doesn't turn the screen while the device is flat, shaken or touc
   expect rig.turns == [] and rig.tracker.locked_to() is none and rig.tracker.suggestion() is none
 }
 
+test "the turn comes once it's free, with the grip still relaxed" {
+  var rig = hindered(each(Hindrance.all))
+  rig.unlock()
+  rig.tracker.set_touches(0)
+  rig.attitude = Attitude { incline: 60.0, roll: 55.0 }
+  rig.hold(600ms)
+  expect rig.turns == [:landscape_left]
+  rig.hold(5s)
+  expect rig.turns == [:landscape_left]
+  rig.twist([0.0, 55.0])
+  expect rig.turns == [:landscape_left, :portrait]
+}
+
+// It was unlocked with landscape left on offer, by a finger that's still down.
+fn unlocked_by_a_finger() -> Rig {
+  var rig = hindered(:touch)
+  rig.unlock()
+  rig
+}
+
+test "it comes at the first sample after the finger lifts, and unlocking again does nothing" {
+  var rig = unlocked_by_a_finger()
+  rig.hold(each(0s, 5s))
+  rig.tracker.set_touches(0)
+  if each(false, true) { rig.unlock() }
+  expect rig.turns == [] and rig.tracker.orientation() == :portrait
+  rig.hold(20ms)
+  expect rig.turns == [:landscape_left]
+}
+
+test "it waits through a shake, a rest on a table and a calibration" {
+  var rig = unlocked_by_a_finger()
+  rig.tracker.set_touches(0)
+  rig.shake(2s)
+  rig.attitude = Attitude { incline: 0.0, roll: 55.0 }
+  rig.hold(5s)
+  rig.tracker.start_calibration()
+  rig.twist([55.0])
+  rig.tracker.cancel_calibration()
+  expect rig.turns == []
+  rig.hold(500ms)
+  expect rig.turns == [:landscape_left]
+}
+
+test "it gives way to another orientation, without turning there and back" {
+  var rig = unlocked_by_a_finger()
+  (roll, turns) = each<(F64, List<Orientation>)>((0.0, []), (180.0, [:upside_down]))
+  rig.rest_on([Attitude { incline: each(0.0, 60.0), roll }])
+  rig.tracker.set_touches(0)
+  rig.twist([roll, roll + 40.0])
+  expect rig.turns == turns
+}
+
+test "but not to one that the screen doesn't allow" {
+  var rig = unlocked_by_a_finger()
+  rig.tracker.allow([:portrait, :landscape_left])
+  rig.twist([180.0])
+  rig.tracker.set_touches(0)
+  rig.hold(2s)
+  expect rig.turns == [:landscape_left]
+}
+
+test "it's dropped if a new screen forbids it" {
+  var rig = unlocked_by_a_finger()
+  rig.tracker.allow([:portrait, :landscape_right])
+  if each(false, true) { rig.tracker.allow(Orientation.all) }
+  rig.tracker.set_touches(0)
+  rig.hold(5s)
+  expect rig.turns == []
+}
+
+test "locking before it comes keeps the screen as it is, and the suggestion is back" {
+  var rig = unlocked_by_a_finger()
+  rig.tracker.lock()
+  rig.tracker.set_touches(0)
+  rig.hold(5s)
+  expect rig.turns == [] and rig.suggestion == :landscape_left
+  rig.unlock()
+  expect rig.turns == [:landscape_left]
+}
+
 test "unlocking in the middle of a shake or a flip neither hides nor repeats it" {
   var rig = locked_and_twisted([90.0])
   shaken = each(0s, 250ms, 1s)
