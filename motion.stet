@@ -111,6 +111,9 @@ pub type Tracker {
 
   // Only these calls turn the screen, or change what the caller has said.
   claim every pub method except [add, allow, unlock] { @orientation() == (old self).orientation() }
+  claim every pub method except [add, allow, lock, unlock] {
+    @owed_turn() == (old self).owed_turn()
+  }
   claim every pub method except [set_touches] { @touches == old @touches }
   claim every pub method except [allow] { @allowed() == (old self).allowed() }
   claim every pub method except [lock, unlock, accept_suggestion] {
@@ -165,6 +168,9 @@ pub fn Tracker.add(edit self, sample: Sample) -> Update fails BadSample {
   claim if @locked_to() is some(choice) {
     @orientation() == choice or @orientation() == (old self).orientation()
   }
+
+  claim @owed_turn() is none
+    or (@owed_turn() == (old self).owed_turn() and @orientation() == (old self).orientation())
 
   claim if succeeds {
     (result.gesture == :shake) == (@is_shaking() and not (old self).is_shaking())
@@ -273,6 +279,8 @@ pub fn Tracker.allow(edit self, orientations: [Orientation]) fails NothingAllowe
   claim fails == orientations.is_empty()
   claim if fails { identical(self, old self) } else { @allowed() == orientations }
   claim if orientations.has((old self).orientation()) { @orientation() == (old self).orientation() }
+  claim @owed_turn()
+    == if (old self).owed_turn() is some(owed) and @allowed().has(owed) { some(owed) } else { none }
   claim if succeeds and not orientations.has((old self).orientation()) {
     if old @locked_to() is some(choice) and orientations.has(choice) {
       @orientation() == choice
@@ -288,7 +296,7 @@ pub fn Tracker.allow(edit self, orientations: [Orientation]) fails NothingAllowe
 
 // Locks rotation in the current orientation. Turning the device then only makes a suggestion.
 pub fn Tracker.lock(edit self) {
-  claim @locked_to() == some((old self).locked_to() else @orientation())
+  claim @locked_to() == some((old self).locked_to() else @orientation()) and @owed_turn() is none
 
   @screen.lock()
 }
@@ -296,7 +304,20 @@ pub fn Tracker.lock(edit self) {
 // Unlocks rotation, and turns the screen at once to any suggestion that's on offer. If the device
 // is flat, shaken or touched, that turn waits for the next sample at which it isn't.
 pub fn Tracker.unlock(edit self) {
-  claim @locked_to() is none
+  spec before = (old self).orientation()
+  claim @locked_to() is none and @suggestion() is none
+  claim if (old self).locked_to() is none { identical(self, old self) }
+  claim match (old self).suggestion() {
+    none => @orientation() == before and @owed_turn() == (old self).owed_turn()
+    some(offer) => if (old self).is_free_to_turn() {
+      @orientation() == offer and @owed_turn() is none
+    } else {
+      @orientation() == before and @owed_turn() == offer
+    }
+  }
+
+  claim @allowed().has(@orientation())
+  claim if @touches > 0 or @is_shaking() or @is_calibrating() { @orientation() == before }
 
   @screen.unlock(@suggestion(), @is_free_to_turn())
 }
@@ -459,9 +480,12 @@ fn is_in_range(acceleration: Vector) -> Bool {
 }
 
 // For the proofs in proved.stet.
+internal fn Tracker.owed_turn(self) -> Orientation? { @screen.owed }
 internal spec fn Tracker.latest_time(self) -> Duration? { @latest?.at }
 internal spec fn Tracker.latest_acceleration(self) -> Vector? { @latest?.reading.acceleration }
 internal spec fn Tracker.is_touched(self) -> Bool { @touches > 0 }
+internal spec fn Tracker.latest_state(self) -> Reading? { @latest?.reading }
+internal spec fn Tracker.clearance_state(self) -> Clearance { @clearance }
 internal spec fn Tracker.settling_state(self) -> Settling { @settling }
 internal spec fn Tracker.shake_state(self) -> Shake { @shake }
 internal spec fn Tracker.flip_state(self) -> Flip { @flip }

@@ -29,6 +29,7 @@ pub type Input = sample(Sample) | call(Call)
 
 pub type Call =
   | set_touches(Size)
+  | unlock
   | start_calibration
   | cancel_calibration
   | set_correction(Correction)
@@ -51,6 +52,7 @@ fn interrupts(edit tracker: Tracker, call: Call) -> Bool {
   before = tracker.correction()
   match call {
     :set_touches(count) => tracker.set_touches(count)
+    :unlock => tracker.unlock()
     :start_calibration => tracker.start_calibration()
     :cancel_calibration => tracker.cancel_calibration()
     :set_correction(correction) => tracker.set_correction(correction) catch _ {}
@@ -109,13 +111,54 @@ pub fn stays_put_when_moved_hard(edit tracker: Tracker, sample: Sample) -> Bool 
 
 // A sample within 22.5° of a boundary is outside every orientation, so a wobble there does nothing.
 // That angle is in the screen's plane, so it only limits a wobble because the sample is raised too.
+// The exception is a turn that unlocking owes, which is only made once.
 pub fn only_turns_well_past_a_boundary(edit tracker: Tracker, sample: Sample) -> Bool {
   spec acceleration = corrected(old tracker, sample)
   claim if result and tracker.locked_to() is none {
-    is_held_in(tracker.orientation(), acceleration) and is_raised(acceleration)
+    (is_held_in(tracker.orientation(), acceleration) and is_raised(acceleration))
+      or (tracker.orientation() == (old tracker).owed_turn() and tracker.owed_turn() is none)
   }
 
   turns(edit tracker, sample)
+}
+
+// Returns whether unlocking turned the screen.
+pub fn unlocking_stays_put_when_flat(edit tracker: Tracker) -> Bool {
+  claim if result {
+    tracker.gravity() is some(gravity)
+      and tracker.latest_acceleration() is some(acceleration)
+      and not is_nearly_flat(gravity)
+      and not is_nearly_flat(acceleration)
+      and not could_be_pushed_level(acceleration)
+  }
+
+  before = tracker.orientation()
+  tracker.unlock()
+  tracker.orientation() != before
+}
+
+// Returns false if a sample makes a new suggestion, and unlocking then doesn't take it at once.
+pub fn unlocking_takes_a_new_suggestion(edit tracker: Tracker, sample: Sample) -> Bool {
+  claim result
+
+  before = tracker.suggestion()
+  update = tracker.add(sample) catch _ { return true }
+  tracker.unlock()
+  update.suggestion is none
+    or update.suggestion == before
+    or update.suggestion == tracker.orientation()
+}
+
+// A sample only ends a turn that's owed by making it, or if the device is held in another
+// orientation, which the screen then has.
+pub fn never_loses_an_owed_turn(edit tracker: Tracker, sample: Sample) {
+  claim if (old tracker).owed_turn() is some(owed) {
+    tracker.owed_turn() == owed
+      or tracker.orientation() == owed
+      or is_held_in(tracker.orientation(), corrected(old tracker, sample))
+  }
+
+  _ = tracker.add(sample) catch _ { return }
 }
 
 // Returns false if the screen turns, or there's a flip or a lift, less than 350 ms after a movement
@@ -123,7 +166,7 @@ pub fn only_turns_well_past_a_boundary(edit tracker: Tracker, sample: Sample) ->
 pub fn waits_between_strokes(edit tracker: Tracker, inputs: [Input]) -> Bool {
   claim result
 
-  var last_moved: Duration? = none
+  var last_moved: Duration? = none, is_too_soon = false
   for input in inputs {
     invariant if last_moved is some(moved) {
       tracker.latest_time() is some(now)
@@ -131,18 +174,22 @@ pub fn waits_between_strokes(edit tracker: Tracker, inputs: [Input]) -> Bool {
         and tracker.shake_state().calm_for <= now - moved
     }
 
+    invariant if is_too_soon { tracker.shake_state().calm_for < 350ms }
+
+    before = tracker.orientation()
     sample = match input {
       :sample(next) => next
       :call(call) => {
         _ = interrupts(edit tracker, call)
+        if is_too_soon and tracker.orientation() != before { return false }
         continue
       }
     }
 
-    before = tracker.orientation()
     update = tracker.add(sample) catch _ { continue }
     if is_moving(tracker, 8.0) { last_moved = sample.at }
-    if last_moved is some(moved) and sample.at - moved < 350ms {
+    is_too_soon = last_moved is some(moved) and sample.at - moved < 350ms
+    if is_too_soon {
       if update.orientation != before or update.gesture is some(:flip | :lift) { return false }
     }
   }
@@ -151,7 +198,8 @@ pub fn waits_between_strokes(edit tracker: Tracker, inputs: [Input]) -> Bool {
 }
 
 // Returns false if an unlocked screen ever turns to `target` before gravity has been there, raised,
-// for 300 ms with no touch, gap, calibration or change of correction.
+// for 300 ms with no touch, gap, calibration or change of correction, unless unlocking owes that
+// turn.
 pub fn waits_for_a_pose_to_settle(
   edit tracker: Tracker,
   target: Orientation,
@@ -180,13 +228,14 @@ pub fn waits_for_a_pose_to_settle(
       :sample(sample) => {
         was_calibrating = is_calibrating(tracker)
         before = tracker.orientation()
+        was_owed = tracker.owed_turn() == target
         update = tracker.add(sample) catch _ { continue }
         gravity = tracker.gravity() else return false
         if is_gap(now, sample.at) { held_since = none }
         now = sample.at
         is_held = is_raised(gravity) and is_held_in(target, gravity) and not is_touched
         held_since = if is_held and not was_calibrating { held_since else sample.at } else { none }
-        if update.orientation == target and before != target {
+        if update.orientation == target and before != target and not was_owed {
           held = held_since else return false
           if sample.at - held < 300ms { return false }
         }
@@ -217,8 +266,14 @@ pub fn touches_hide_no_gesture(edit one: Tracker, edit other: Tracker, sample: S
 
   spec agreed = one.senses_like(other)
   is_same = gesture_at(edit one, sample) == gesture_at(edit other, sample)
+  prove if agreed { identical(one.latest_state(), other.latest_state()) }
+  prove if agreed { identical(one.clearance_state(), other.clearance_state()) }
+  prove if agreed { identical(one.shake_state(), other.shake_state()) }
+  prove if agreed { identical(one.flip_state(), other.flip_state()) }
+  prove if agreed { identical(one.lift_state(), other.lift_state()) }
   prove if agreed { identical(one.sides_state(), other.sides_state()) }
   prove if agreed { one.calibration() == other.calibration() }
+  prove if agreed { identical(one.correction(), other.correction()) }
   is_same
 }
 

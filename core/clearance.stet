@@ -27,6 +27,8 @@ pub fn Clearance.new() -> Clearance { Clearance {} }
 
 // Returns whether the device is off the level at this sample.
 pub fn Clearance.follow(edit self, reading: Reading) -> Bool {
+  claim if result { not seems_flat(reading) }
+
   if is_flat(reading.gravity) {
     self = Clearance.new()
     return false
