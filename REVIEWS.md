@@ -41,3 +41,57 @@ These are decided in NOTES.md already, and behave as it says:
 - One bump of 100 m/s² that rings at 8 Hz with a decay of 0.3 s is a shake if the sensor clips at 2 g. So is one of 40 m/s² with a decay of 1.5 s, unclipped.
 - At 30° from level, rocking 15° each way across a boundary every 4 s turns the screen every 2 s.
 - A sensor that reads 5% low, lying at 12° in a car that brakes at 0.3 g, gives a turn and a lift. One that reads 2% high gives neither when it's raised 30°.
+
+## 2027-01-09, at 279456b
+The code hasn't changed since the review above, so its two bugs stand. This one looked elsewhere, through a caller that imports the package and isn't committed. Three more bugs were found, in shakes at rates such as 26, 30, 52 and 60 samples a second, bumps that ring at two pitches, and lifts soon after the device was put down.
+
+Also tried, with nothing wrong beyond the gaps below:
+- 6,000 shakes of 2 to 6 Hz, including ones that are square, lopsided, clipped at 2 g, unevenly sampled or mixed with a motor's buzz. Each was reported once, and none turned the screen while it lasted.
+- 5,400 walks in any pose, for turns as well as gestures. Slow flips and lifts, and a glance between two flips.
+- 1,000 tilts built from a known angle, in all four orientations.
+- 1,500 calibrations with gaps, restarts, a tremor, a slow creep, or a sensor near its limits on sides 19° crooked. All came within 0.004 in gain and 0.05 m/s² in offset.
+- 2,000 random sessions of locking, accepting, unlocking, new screens, touches, gaps, calibrations and corrections. After each, a turn, a suggestion, unlocking and all three gestures still worked.
+- Clocks that start below zero or thousands of years away, and 2 to 6,660 samples a second. There was no panic.
+
+### Bug 3: a fast, straight shake is never reported at some sample rates
+**Input.** 26 samples a second, evenly spaced, with no noise. The device reads (0, 9.81, 0) for 2 s. For the next 10 s it reads (25 sin 2πft, 9.81, 0), with f = 7.5 Hz and t from 0. Then it rests for 1 s. That's a shake of 1.1 cm to each side.
+
+**Right answer.** One `shake`. It's 150 even strokes of 25 m/s², 67 ms apart, so it meets README.md's table and isn't NOTES.md's rattle of under 40 ms. README.md asks only for 25 or more samples a second.
+
+**What it did.** No shake, in all 10 s. The slower rate of 25 reports it after 0.44 s. Others of the same form:
+
+| Samples a second | f | Time between strokes | Shakes | But one is reported at |
+|-|-|-|-|-|
+| 30 | 8.5 Hz | 59 ms | 0 | 25 a second |
+| 52 | 10 Hz | 50 ms | 0 | 50 a second |
+| 60 | 11 Hz | 45 ms | 0 | 50 a second |
+| 25 | 1.5 Hz, a slow one | 333 ms | 0 | 26 or 50 a second |
+
+It doesn't take an exact pace. With noise of 0.05 m/s², any starting phase and a pace within 5%, a 2 s shake was missed 40 times in 40 at 8 Hz and 26 a second, at 9 Hz and 30, and at 10.5 Hz and 52. It was never missed at 8 Hz and 25 a second, or at 9 Hz and 50.
+
+### Bug 4: one bump that rings at two pitches is a shake
+**Input.** 100 samples a second, with no noise. The device reads (0, 9.81, 0) for 2 s. Then it's knocked once, and for 4 s reads (a + b, 9.81, b), with t from 0 and:
+- a = 50 e^(-t/0.5) sin(2π × 9t)
+- b = 20 e^(-t/0.5) sin(2π × 10.5t)
+
+That's a springy mount with two ways to swing. It peaks at 69 m/s², is near 20 from 0.3 to 0.7 s, and is under 7 from 0.9 s.
+
+**Right answer.** No gesture. SPEC.md says that a single bump never counts. This one is within README.md's limits for ringing: each pitch has a decay of 0.5 s, there are over nine samples in each swing, and nothing is clipped.
+
+**What it did.** A `shake`, 0.64 s after the knock, and likewise at 200 and 400 samples a second. There's none for a or b alone, or for a alone at 73 m/s². With noise of 0.05 m/s² and both pitches moved by up to 5%, it was a shake 22 times in 40 at 100 a second, and 40 in 40 at 200. It takes an unlucky pair of pitches: about 1% of 12,600 such bumps, with decays of 0.4 and 0.5 s, were shakes.
+
+### Bug 5: a device that has lain still for 1.5 s isn't lifted
+**Input.** 50 samples a second, with no noise. The device is upright in portrait for 2 s. It's laid face up at an even speed in 0.5 s, and reads exactly (0, 0, 9.81) for 1.5 s. Then it's raised to 50° from level in 0.5 s, and held there for 5 s.
+
+**Right answer.** One `lift`. README.md's table asks that the device "lay flat and still for a second", and neither it nor NOTES.md says that it takes longer after being put down.
+
+**What it did.** No gesture. It takes a rest of 1.6 s, though 1.1 s is enough for a tracker whose first sample is flat. With noise of 0.05 m/s², the lift was missed 39 times in 40 after 1.5 s, and once in 40 after 2 s. Put down from 45°, it was missed 18 times in 20 after 1.2 s.
+
+### More gaps for the owner to decide
+Each was seen, and each follows from something that README.md, NOTES.md or a test allows.
+
+- **A swinging bag can turn the screen at every step.** The device is 25° from level and twisted 45°, and swings 25° to each side at 1.4 steps a second, with a bounce of 1 m/s². The screen turned 26 times in 20 s. The owner has accepted this for a slow rock, but README.md says that in such a bag it "may turn once", and rule 7 says that walking isn't a turn. It was only seen at 22° to 30° from level, within 5° of a boundary, at a stroll.
+- **A shake or a knock can withdraw a suggestion.** Lock in portrait at 45° from level, twist to 90° and relax to 55°. Shake it through the screen for 1 s, at 30 m/s² and 3 Hz. The suggestion goes and doesn't come back, so unlocking leaves portrait. The device was never laid flat, but gravity seemed to be.
+- **On a walk, unlocking often isn't at once.** Held at 45° in the tests' `walk`, the turn waited 23 times in 50, for up to 0.26 s. At 60° it waited 5 times. A step's bounce counts as "nearly flat", so the ticket's app would draw the wrong way up first.
+- **A pose outlasts any gap.** With landscape left on offer, stop the samples for an hour, and resume twisted only 30° from portrait. A minute later it's still on offer, and unlocking takes it. Likewise, a landscape-only screen that opens 0.2 s after such a gap goes by the old pose, and can be upside down for a moment.
+- **A flip's 3 s is nearer 2.5 s.** From upright, tip the device to 140° in 0.2 s, pause for 2.2 s, and lay it face down in 0.2 s. It's at rest 2.6 s after the screen was in view, and there's no flip. A test expects this, but README.md's table says 3 s.
