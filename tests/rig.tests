@@ -84,6 +84,13 @@ pub fn Rig.with_sensor(sensor: Correction, attitude: Attitude = face_up) -> Rig 
   Rig { tracker: Tracker.new(), attitude, period: 20ms, rng: random.new(1), sensor, noise: 0.0 }
 }
 
+// The device has a perfect sensor, with no noise, and has been at rest for two seconds.
+pub fn Rig.noiseless(attitude: Attitude, rate: Rate = 50) -> Rig {
+  var rig = Rig { ..Rig.with_sensor(Correction {}, attitude), period: 1s / rate }
+  rig.hold(2s)
+  rig
+}
+
 // Sends the samples of a signal, which is a function of the seconds since it began.
 pub fn Rig.play(edit self, duration: Duration, signal: fn(F64) -> Vector) {
   start = @now

@@ -135,6 +135,17 @@ test "nor does any with a decay of up to 0.5 s, at four or more samples a swing"
   expect not rig.gestures.has(:shake)
 }
 
+test "nor does a knock on a mount that rings at two pitches" {
+  var rig = Rig.noiseless(upright(0.0), each(100, 200, 400))
+  rig.push(4s, seconds => {
+    a = 50.0 * (-seconds / 0.5).exp() * wave(9.0, seconds)
+    b = 20.0 * (-seconds / 0.5).exp() * wave(10.5, seconds)
+    vec3(a + b, 0.0, b)
+  })
+
+  expect rig.gestures == []
+}
+
 test "nor does a drop that bounces" (rate: Rate) {
   var rig = Rig(face_up, rate)
   for fall in [450ms, 250ms, 140ms, 80ms, 40ms] {
