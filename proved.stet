@@ -412,9 +412,9 @@ fn next_stroke(previous: Stroke?, direction: Vector, at: Duration) -> Stroke {
   if at - last.at < 40ms { first } else { Stroke { ..first, number: min(last.number, 3) + 1 } }
 }
 
-// Returns false if a shake is ever reported less than 400 ms after `knock`, at a movement with less
+// Returns false if a shake is ever reported less than 600 ms after `knock`, at a movement with less
 // than 70% of its strength.
-pub fn ignores_what_dies_away(edit tracker: Tracker, knock: Sample, samples: [Sample]) -> Bool {
+pub fn ignores_what_dies_away(edit tracker: Tracker, knock: Sample, inputs: [Input]) -> Bool {
   claim result
 
   _ = tracker.add(knock) catch _ { return true }
@@ -422,14 +422,22 @@ pub fn ignores_what_dies_away(edit tracker: Tracker, knock: Sample, samples: [Sa
   if not (strength >= 12.0) { return true }
   prove if tracker.shake_state().run is some(run) { run.peak.remembers(strength, 0s) }
 
-  for sample in samples {
-    invariant tracker.latest_time() is some(now) and knock.at <= now and now - knock.at < 400ms
+  for input in inputs {
+    invariant tracker.latest_time() is some(now) and knock.at <= now and now - knock.at < 600ms
     invariant if tracker.shake_state().run is some(run) and tracker.latest_time() is some(now) {
       run.duration <= now - knock.at or run.peak.remembers(strength, now - knock.at)
     }
 
+    sample = match input {
+      :sample(next) => next
+      :call(call) => {
+        _ = interrupts(edit tracker, call)
+        continue
+      }
+    }
+
     update = tracker.add(sample) catch _ { continue }
-    if sample.at - knock.at >= 400ms { break }
+    if sample.at - knock.at >= 600ms { break }
     movement = tracker.movement() else return false
     if update.gesture == :shake and movement.length() / 0.7 < strength { return false }
   }
