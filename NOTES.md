@@ -23,7 +23,7 @@
 - So a hard run holds the screen still, and a shake that runs straight into one doesn't end until the run does.
 - Reversals less than 40 ms apart are a rattle, and ones more than 350 ms apart are separate moves. Neither is a shake.
 - The strokes between a shake's first and its latest have to last 0.2 s by themselves, since those two may be footsteps.
-- A shake is only recognized at a stroke that has 70% of the strength of the hardest in the last 0.6 to 0.9 s. So one that begins with a much harder knock takes 0.9 s.
+- A shake is only recognized at a stroke that has 70% of the strength of the hardest in the last 0.6 to 0.9 s, whatever came between. So one that begins with a much harder knock takes 0.9 s.
 - Touches have no timestamps, and count in the order of the calls. They hold the screen, but don't stop gestures.
 - Samples may share a timestamp. After a gap of more than half a second, a turn, flip or lift that was under way is forgotten. A shake carries on across any gap until the device is seen to be calm, and one sample shows at most 0.2 s of calm.
 - When `allow` has to turn the screen, it takes the first of these that's allowed: the locked orientation, the way the device is held, and the first in the list.

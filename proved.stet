@@ -38,6 +38,7 @@ pub type Call =
 fn interrupts(edit tracker: Tracker, call: Call) -> Bool {
   spec earlier = old tracker
   claim tracker.latest_time() == earlier.latest_time()
+  claim identical(tracker.shake_state(), earlier.shake_state())
   claim if result {
     tracker.has_nothing_under_way()
   } else {
@@ -420,12 +421,19 @@ pub fn ignores_what_dies_away(edit tracker: Tracker, knock: Sample, inputs: [Inp
   _ = tracker.add(knock) catch _ { return true }
   strength = (tracker.movement() else return false).length()
   if not (strength >= 12.0) { return true }
-  prove if tracker.shake_state().run is some(run) { run.peak.remembers(strength, 0s) }
+  prove tracker.shake_state().peak.remembers(strength, 0s)
 
+  // A gap forgets the knock, but leaves too little time for a shake.
+  var now = knock.at, was_gap = false
   for input in inputs {
-    invariant tracker.latest_time() is some(now) and knock.at <= now and now - knock.at < 600ms
-    invariant if tracker.shake_state().run is some(run) and tracker.latest_time() is some(now) {
-      run.duration <= now - knock.at or run.peak.remembers(strength, now - knock.at)
+    invariant tracker.latest_time() == now and knock.at <= now and now - knock.at < 600ms
+    invariant if was_gap { now - knock.at > 500ms }
+    invariant if was_gap and tracker.shake_state().run is some(run) {
+      run.duration <= now - knock.at - 500ms
+    }
+
+    invariant if strength > 12.0 and not was_gap {
+      tracker.shake_state().peak.remembers(strength, now - knock.at)
     }
 
     sample = match input {
@@ -438,6 +446,8 @@ pub fn ignores_what_dies_away(edit tracker: Tracker, knock: Sample, inputs: [Inp
 
     update = tracker.add(sample) catch _ { continue }
     if sample.at - knock.at >= 600ms { break }
+    was_gap = was_gap or is_gap(now, sample.at)
+    now = sample.at
     movement = tracker.movement() else return false
     if update.gesture == :shake and movement.length() / 0.7 < strength { return false }
   }

@@ -37,13 +37,15 @@ pub type Shake {
   pub readonly is_shaking: Bool = false,
   pub readonly calm_for: Duration = 0s,
   pub readonly run: Run? = none,
+
+  // It outlasts a run, since ringing can break off and begin another.
+  pub readonly peak: Peak = Peak.new(0.0),
 }
   claim if @is_shaking { @run is none }
 
 // Strokes that may become a shake. `direction` is the latest one's, as a unit vector.
 pub data Run {
   direction: Vector,
-  peak: Peak,
   strokes: StrokeCount = 1,
   duration: Duration = 0s,
   since_stroke: Duration = 0s,
@@ -61,16 +63,17 @@ pub fn Shake.new() -> Shake { Shake {} }
 // Returns true at the one sample where a shake is recognized.
 pub fn Shake.follow(edit self, movement: Vector, elapsed: Duration) -> Bool {
   claim result == (@is_shaking and not old @is_shaking)
-  claim if @run is some(run) { run.peak.remembers(movement.length(), 0s) }
+  claim @peak.remembers(movement.length(), 0s)
 
   if @is_shaking {
     @wait(movement, elapsed)
     return false
   }
 
-  @time_calm(movement, elapsed)
+  @measure(movement.length(), elapsed)
   @run = next_run(@run, movement, elapsed)
-  @is_shaking = @run is some(run) and run.is_completed_by(movement)
+  is_dying_away = not @peak.is_at_most(movement.length() / strength_kept)
+  @is_shaking = @run is some(run) and run.is_completed_by(movement) and not is_dying_away
   if @is_shaking { @run = none }
   @is_shaking
 }
@@ -78,16 +81,25 @@ pub fn Shake.follow(edit self, movement: Vector, elapsed: Duration) -> Bool {
 // For a sample that mustn't count toward a shake. It still shows whether the device has calmed
 // down, so a shake that was reported carries on or ends as usual.
 pub fn Shake.wait(edit self, movement: Vector, elapsed: Duration) {
-  @time_calm(movement, elapsed)
+  claim @peak.remembers(movement.length(), 0s)
+
+  @measure(movement.length(), elapsed)
   @is_shaking = @is_shaking and @calm_for < end_time
   @run = none
 }
 
-fn Shake.time_calm(edit self, movement: Vector, elapsed: Duration) {
-  @calm_for = if movement.length() >= stir_strength {
+fn Shake.measure(edit self, strength: F64, elapsed: Duration) {
+  @calm_for = if strength >= stir_strength {
     0s
   } else {
     @calm_for + min(elapsed, most_calm_per_sample)
+  }
+
+  // Its spans begin with a stroke, so that a knock out of the blue is remembered for all three.
+  if @peak.is_at_most(stroke_strength) {
+    @peak = Peak.new(strength)
+  } else {
+    @peak.follow(strength, elapsed)
   }
 }
 
@@ -98,20 +110,17 @@ pub fn Shake.is_agitated(self) -> Bool { @is_shaking or @calm_for < longest_stro
 pub fn Shake.interrupt(edit self) {
   claim @is_shaking == old @is_shaking
 
-  @calm_for = 0s
-  @run = none
+  self = Shake { is_shaking: @is_shaking }
 }
 
 fn next_run(previous: Run?, movement: Vector, elapsed: Duration) -> Run? {
-  strength = movement.length()
-  is_stroke = strength >= stroke_strength
+  is_stroke = movement.length() >= stroke_strength
   direction = movement.normalize_or_zero()
-  fresh: Run? = if is_stroke { Run { direction, peak: Peak.new(strength) } } else { none }
+  fresh: Run? = if is_stroke { Run { direction } } else { none }
 
   var run = previous else return fresh
   run.duration += elapsed
   run.since_stroke += elapsed
-  run.peak.follow(strength, elapsed)
   if run.since_stroke > longest_stroke { return fresh }
   if not is_stroke { return run }
 
@@ -138,5 +147,4 @@ fn Run.is_completed_by(self, movement: Vector) -> Bool {
     and @duration >= time_needed
     and @middle_ended - @middle_began >= middle_time_needed
     and movement.length() >= stroke_strength
-    and @peak.is_at_most(movement.length() / strength_kept)
 }

@@ -168,6 +168,15 @@ test "nor do separate bumps, or an engine's rattle" {
   expect rig.gestures == []
 }
 
+test "ringing that swells can be a shake, as README.md warns" {
+  var rig = Rig.noiseless(upright(0.0), 200)
+  rig.push(4s, seconds => {
+    vec3(60.0 * (-seconds / 0.5).exp() * (wave(8.0, seconds) - wave(8.5, seconds)), 0.0, 0.0)
+  })
+
+  expect rig.gestures == [:shake]
+}
+
 test "a device that's turned as it's shaken only turns its screen afterward" (rate: Rate) {
   strength = each(10.0, 22.0)
   var rig = Rig(upright(0.0), rate)
@@ -254,6 +263,17 @@ test "a shake that follows a much harder knock counts within about a second" (ra
   var rig = Rig(upright(0.0), rate)
   rig.push(40ms, _ => vec3(-100.0, 0.0, 0.0))
   rig.shake(1.1s)
+  expect rig.gestures == [:shake]
+}
+
+test "the knock is remembered for 0.9 s, even across a rattle" (delay: Percent) {
+  var rig = Rig(upright(0.0), 200)
+  rig.hold(3ms * delay)
+  rig.jab(1, 60.0)
+  rig.jab(each(0, 6), 20.0, 10ms)
+  rig.shake(800ms)
+  expect rig.gestures == []
+  rig.shake(300ms)
   expect rig.gestures == [:shake]
 }
 
