@@ -1,0 +1,32 @@
+// Even shakes, of every shape and pace, and what's too quick or too slow to be one.
+
+import math { tau }
+import vectors { vec3 }
+import ./rig { Rate, Rig, upright }
+
+// An upright device with a perfect sensor goes round an oval for 10 s, and then rests.
+fn shaken(rate: Rate, hertz: F64, across: F64, up: F64) -> Rig {
+  var rig = Rig.noiseless(upright(0.0), rate)
+  rig.push(10s, seconds => {
+    angle = tau * hertz * seconds
+    vec3(across * angle.sin(), up * angle.cos(), 0.0)
+  })
+
+  rig.hold(1s)
+  rig
+}
+
+test "a shake along an oval is reported once" {
+  (rate, hertz, across, up) =
+    each((200, 5.0, 50.0, 13.0), (100, 8.0, 30.0, 15.0), (50, 1.6, 20.0, 12.0))
+  expect shaken(rate, hertz, across, up).gestures == [:shake]
+}
+
+test "so is one whose strokes seem too quick or too slow from one sample to the next" {
+  (rate, hertz) = each((26, 7.5), (30, 8.5), (52, 10.0), (60, 11.0), (25, 1.5))
+  expect shaken(rate, hertz, 25.0, 0.0).gestures == [:shake]
+}
+
+test "at 15 Hz it's a rattle, and at 1.2 Hz it's separate moves" {
+  expect shaken(200, each(15.0, 1.2), 25.0, 0.0).gestures == []
+}
