@@ -2,7 +2,7 @@
 
 import math { tau }
 import vectors { vec3 }
-import ./rig { Rate, Rig, upright }
+import ./rig { Attitude, Percent, Rate, Rig, between, upright }
 
 // An upright device with a perfect sensor goes round an oval for 10 s, and then rests.
 fn shaken(rate: Rate, hertz: F64, across: F64, up: F64) -> Rig {
@@ -29,4 +29,34 @@ test "so is one whose strokes seem too quick or too slow from one sample to the 
 
 test "at 15 Hz it's a rattle, and at 1.2 Hz it's separate moves" {
   expect shaken(200, each(15.0, 1.2), 25.0, 0.0).gestures == []
+}
+
+// `width` runs from a line to a circle. The other three place the oval, and where on it to begin.
+data Oval { force: Percent, width: Percent, incline: Percent, roll: Percent, phase: Percent }
+
+fn Rig.go_round(edit self, oval: Oval, hertz: F64, duration: Duration) {
+  attitude = Attitude {
+    incline: between(0.0, 180.0, oval.incline),
+    roll: between(0.0, 360.0, oval.roll),
+  }
+
+  long = attitude.gravity() / 9.81
+  short = Attitude { ..attitude, incline: attitude.incline + 90.0 }.gravity() / 9.81
+  strength = between(20.0, 100.0, oval.force)
+  @push(duration, seconds => {
+    angle = tau * hertz * seconds + between(0.0, tau, oval.phase)
+    (long * angle.sin() + short * between(0.0, 1.0, oval.width) * angle.cos()) * strength
+  })
+}
+
+test "any even shake is reported once, given more than three samples a swing" (
+  rate: Rate,
+  oval: Oval,
+  pace: Percent,
+) {
+  fastest = min(12.0, F64(rate) / 3.1)
+  var rig = Rig(upright(0.0), rate)
+  rig.go_round(oval, each(1.5, between(1.5, fastest, pace), fastest), 3s)
+  rig.hold(1s)
+  expect rig.gestures == [:shake]
 }
