@@ -3,6 +3,8 @@
 // again on purpose, so that a slip in the code's constants breaks a proof.
 
 import vectors { vec3 }
+import ./core/pace { Pace }
+import ./core/shake { Run }
 import ./core/steady { Steady }
 import ./motion { Correction, Gesture, Orientation, Sample, Tracker, Vector }
 
@@ -322,7 +324,7 @@ pub fn ignores_a_bump(inputs: [Input]) -> Bool {
         and not tracker.is_shaking()
         and hits.first <= hits.last <= now
         and run.duration <= now - hits.first
-        and now - hits.last <= run.since_stroke <= 350ms
+        and now - hits.last <= run.paused_for <= 350ms
     }
 
     invariant if burst is some(hits) {
@@ -365,52 +367,87 @@ data Burst { first: Duration, last: Duration }
 pub fn needs_four_strokes(samples: [Sample]) -> Bool {
   claim result
 
-  var tracker = Tracker.new(), latest: Stroke? = none
+  var tracker = Tracker.new(), now: Duration? = none, latest: Stroke? = none
   for sample in samples {
-    invariant not is_calibrating(tracker)
-    invariant if latest is some(stroke) {
-      tracker.latest_time() is some(now) and stroke.at <= now and stroke.number >= 1
+    invariant not is_calibrating(tracker) and now == tracker.latest_time()
+    invariant (tracker.shake_state().run is none) == (latest is none)
+    invariant if tracker.shake_state().run is some(run) and latest is some(stroke) {
+      now is some(time) and is_stroke_of(run, stroke, time)
     }
 
-    invariant if tracker.shake_state().run is some(run) {
-      latest is some(stroke)
-        and tracker.latest_time() is some(now)
-        and not tracker.is_shaking()
-        and identical(run.direction, stroke.direction)
-        and run.strokes <= stroke.number
-        and run.since_stroke == now - stroke.at
-        and run.since_stroke <= 350ms
-    } else if latest is some(stroke) {
-      tracker.latest_time() is some(now)
-        and if tracker.is_shaking() {
-          tracker.shake_state().calm_for <= now - stroke.at
-        } else {
-          now - stroke.at > 350ms
-        }
-    }
-
+    was_shaking = tracker.is_shaking()
     update = tracker.add(sample) catch _ { continue }
-    if tracker.movement() is some(movement) and movement.length() >= 12.0 {
-      latest = next_stroke(latest, movement.normalize_or_zero(), sample.at)
+    movement = tracker.movement() else return false
+    if is_gap(now, sample.at) { (now, latest) = (none, none) }
+    latest = next_stroke(latest, movement, sample.at, sample.at - (now else sample.at))
+    now = sample.at
+    if update.gesture == :shake {
+      stroke = latest else return false
+      if stroke.number < 4 or not stroke.pace.is_kept { return false }
     }
 
-    if update.gesture == :shake and (latest?.number else 0) < 4 { return false }
+    if was_shaking or tracker.is_shaking() { latest = none }
   }
 
   true
 }
 
 // `number` counts the strokes in a row, up to four.
-data Stroke { direction: Vector, at: Duration, number: Int }
+data Stroke {
+  direction: Vector,
+  reach: F64,
+  hardest: Vector,
+  began: Duration,
+  ended: Duration,
+  pace: Pace,
+  number: Int = 1,
+}
 
-// A movement of 12 m/s² is the next stroke if it turns 120° or more from the last, and comes 40 to
-// 350 ms after it began.
-fn next_stroke(previous: Stroke?, direction: Vector, at: Duration) -> Stroke {
-  first = Stroke { direction, at, number: 1 }
-  last = previous else return first
-  if at - last.at > 350ms { return first }
-  if not (direction.dot(last.direction) <= -0.5) { return last }
-  if at - last.at < 40ms { first } else { Stroke { ..first, number: min(last.number, 3) + 1 } }
+spec fn is_stroke_of(run: Run, stroke: Stroke, now: Duration) -> Bool {
+  identical(run.direction, stroke.direction)
+    and identical(run.reach, stroke.reach)
+    and identical(run.hardest, stroke.hardest)
+    and identical(run.pace, stroke.pace)
+    and run.strokes == stroke.number
+    and run.since_stroke == now - stroke.began
+    and run.paused_for == now - stroke.ended
+    and 0s <= run.since_stroke <= 500ms
+    and 0s <= run.paused_for <= 350ms
+}
+
+// A movement of 12 m/s² is the next stroke if it turns 120° or more from the way that the last one
+// went, within 350 ms of its end and 500 ms of its start, and isn't a rattle. A stroke goes
+// straight back along the last. If it ebbs, or is twice as hard another way, it goes by its hardest
+// movement.
+fn next_stroke(previous: Stroke?, movement: Vector, at: Duration, elapsed: Duration) -> Stroke? {
+  strength = movement.length()
+  direction = movement.normalize_or_zero()
+  first = Stroke {
+    direction,
+    reach: strength,
+    hardest: movement,
+    began: at,
+    ended: at,
+    pace: Pace.new(elapsed),
+  }
+
+  fresh: Stroke? = if strength >= 12.0 { first } else { none }
+  var last = previous else return fresh
+  if at - last.ended > 350ms or at - last.began > 500ms { return fresh }
+  if fresh is none or last.reach < last.hardest.length() / 2.0 {
+    last.direction = last.hardest.normalize_or_zero()
+  }
+
+  if fresh is none { return last }
+  if direction.dot(last.direction) <= -0.5 {
+    back = Stroke { ..first, direction: -last.direction }
+    pace = last.pace.after(at - last.began, elapsed) else return back
+    last = Stroke { ..back, reach: 0.0, ended: last.ended, pace, number: min(last.number, 3) + 1 }
+  }
+
+  if not (direction.dot(last.direction) > 0.0) { return last }
+  hardest = if strength > last.hardest.length() { movement } else { last.hardest }
+  Stroke { ..last, reach: max(last.reach, movement.dot(last.direction)), hardest, ended: at }
 }
 
 // Returns false if a shake is ever reported less than 600 ms after `knock`, at a movement with less

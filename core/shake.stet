@@ -1,6 +1,7 @@
 // Recognizes a shake: hard strokes, back and forth, at the pace of a hand.
 
 import ./gravity { Vector }
+import ./pace { Pace, longest_stroke, most_late }
 import ./peak { Peak }
 
 // A stroke is a movement of at least this many m/s². It's above 1 g because a body can't come down
@@ -15,10 +16,6 @@ const end_time = 500ms
 
 // The sample that follows some lost ones may fall between two strokes, and mustn't end the shake.
 const most_calm_per_sample = 200ms
-
-// Reversals that come faster than this are a rattle, and slower ones are separate moves.
-const shortest_stroke = 40ms
-const longest_stroke = 350ms
 
 // A bump has a hit, a rebound and perhaps some ringing, and is over sooner than this.
 const strokes_needed = 4
@@ -43,17 +40,25 @@ pub type Shake {
 }
   claim if @is_shaking { @run is none }
 
-// Strokes that may become a shake. `direction` is the latest one's, as a unit vector.
+// Strokes that may become a shake.
 pub data Run {
+  // The way that the latest stroke goes, as a unit vector, the most that it has moved that way, and
+  // its hardest movement.
   direction: Vector,
+  reach: F64,
+  hardest: Vector,
+
+  pace: Pace,
   strokes: StrokeCount = 1,
   duration: Duration = 0s,
+
+  // Times since the latest stroke's first sample, and since its last.
   since_stroke: Duration = 0s,
+  paused_for: Duration = 0s,
 
   // Times since the run began. Its middle is every stroke but the first and the latest.
   middle_began: Duration = 0s,
   middle_ended: Duration = 0s,
-  stroke_ended: Duration = 0s,
 }
 
 pub type StrokeCount = Int where 1 <= it <= strokes_needed
@@ -114,36 +119,58 @@ pub fn Shake.interrupt(edit self) {
 }
 
 fn next_run(previous: Run?, movement: Vector, elapsed: Duration) -> Run? {
-  is_stroke = movement.length() >= stroke_strength
+  strength = movement.length()
+  is_stroke = strength >= stroke_strength
   direction = movement.normalize_or_zero()
-  fresh: Run? = if is_stroke { Run { direction } } else { none }
+  first = Run { direction, reach: strength, hardest: movement, pace: Pace.new(elapsed) }
+  fresh: Run? = if is_stroke { first } else { none }
 
   var run = previous else return fresh
   run.duration += elapsed
   run.since_stroke += elapsed
-  if run.since_stroke > longest_stroke { return fresh }
+  run.paused_for += elapsed
+  if run.paused_for > longest_stroke or run.since_stroke > longest_stroke + most_late {
+    return fresh
+  }
+
+  // A stroke is taken to go straight back along the last, so that an oval has two a lap, as a line
+  // does. If it ebbs, or goes much harder another way, it went the way of its hardest movement.
+  if not is_stroke or run.reach < run.hardest.length() / 2.0 {
+    run.direction = run.hardest.normalize_or_zero()
+  }
+
   if not is_stroke { return run }
 
   // A turn of 120° or more is a reversal, so shaking in circles counts too.
   if direction.dot(run.direction) <= -0.5 {
-    if run.since_stroke < shortest_stroke { return fresh }
-    run.reverse(direction)
+    // A run may have begun partway round an oval, so the next one keeps to the same line.
+    run.pace = run.pace.after(run.since_stroke, elapsed)
+      else return Run { ..first, direction: -run.direction }
+    run.reverse(movement)
   }
 
   // A step that comes at a slant isn't part of the stroke before it.
-  if direction.dot(run.direction) > 0.0 { run.stroke_ended = run.duration }
+  if direction.dot(run.direction) > 0.0 {
+    run.paused_for = 0s
+    run.reach = max(run.reach, movement.dot(run.direction))
+    if strength > run.hardest.length() { run.hardest = movement }
+  }
+
   run
 }
 
-fn Run.reverse(edit self, direction: Vector) {
-  if @strokes == 1 { @middle_began = @duration } else { @middle_ended = @stroke_ended }
-  @direction = direction
+fn Run.reverse(edit self, movement: Vector) {
+  if @strokes == 1 { @middle_began = @duration } else { @middle_ended = @duration - @paused_for }
+  @direction = -@direction
+  @reach = 0.0
+  @hardest = movement
   @strokes = min(@strokes + 1, strokes_needed)
   @since_stroke = 0s
 }
 
 fn Run.is_completed_by(self, movement: Vector) -> Bool {
   @strokes == strokes_needed
+    and @pace.is_kept
     and @duration >= time_needed
     and @middle_ended - @middle_began >= middle_time_needed
     and movement.length() >= stroke_strength

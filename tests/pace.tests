@@ -49,14 +49,62 @@ fn Rig.go_round(edit self, oval: Oval, hertz: F64, duration: Duration) {
   })
 }
 
-test "any even shake is reported once, given more than three samples a swing" (
+test "any even shake is reported once, given 3.3 samples a swing" (
   rate: Rate,
   oval: Oval,
   pace: Percent,
 ) {
-  fastest = min(12.0, F64(rate) / 3.1)
+  fastest = min(12.0, F64(rate) / 3.3)
   var rig = Rig(upright(0.0), rate)
   rig.go_round(oval, each(1.5, between(1.5, fastest, pace), fastest), 3s)
   rig.hold(1s)
   expect rig.gestures == [:shake]
+}
+
+test "so is a slow one whose first strokes seem uneven" {
+  var rig = Rig(upright(0.0), 175)
+  rig.go_round(Oval { force: 18, width: 68, incline: 18, roll: 0, phase: 3 }, 1.5, 3s)
+  expect rig.gestures == [:shake]
+}
+
+test "no rattle of 14 Hz or more is a shake, given five samples a swing" (
+  rate: Rate,
+  oval: Oval,
+  pace: Percent,
+) {
+  fast_rate = max(rate, 70)
+  var rig = Rig(upright(0.0), fast_rate)
+  rig.go_round(oval, each(14.0, between(14.0, F64(fast_rate) / 5.0, pace)), 3s)
+  expect rig.gestures == []
+}
+
+test "nor is one whose samples all fall to the side of the way that it began" {
+  var rig = Rig(upright(0.0), 58)
+  rig.go_round(Oval { force: 34, width: 26, incline: 0, roll: 0, phase: 75 }, 14.025, 3s)
+  expect rig.gestures == []
+}
+
+test "nor is a straight one at the usual sample rates" {
+  expect shaken(each(50, 52, 60, 100), each(14.0, 15.0, 20.0), 25.0, 0.0).gestures == []
+}
+
+test "nor are straight moves at 1.25 Hz or less" (rate: Rate, oval: Oval, pace: Percent) {
+  var rig = Rig(upright(0.0), rate)
+  rig.go_round(Oval { ..oval, width: 0 }, between(1.25, 0.5, pace), 5s)
+  expect not rig.gestures.has(:shake)
+}
+
+test "a circle has the same limits as a line" {
+  (hertz, shakes) = each((1.2, 0), (1.5, 1), (12.0, 1), (13.0, 0))
+  expect shaken(each(52, 60, 200), hertz, 25.0, 25.0).gestures == List.filled(shakes, :shake)
+}
+
+test "knocks that each bounce straight back aren't a shake" {
+  var rig = Rig(upright(0.0), each(50, 100, 200))
+  for _ in 0..10 {
+    for strength in [30.0, -30.0] { rig.push(20ms, _ => vec3(strength, 0.0, 0.0)) }
+    rig.hold(200ms)
+  }
+
+  expect rig.gestures == []
 }
