@@ -2,7 +2,7 @@
 
 import motion { Correction, Orientation }
 import vectors { vec3 }
-import ./rig { Attitude, Rig, is_near, sensor_s }
+import ./rig { Attitude, Rig, is_near, sensor_s, wave }
 
 // Twists the device to each angle in 0.5 s, at 60° from level, and holds it there for 2 s.
 fn Rig.twist(edit self, rolls: [F64]) {
@@ -263,4 +263,59 @@ test "unlocking in the middle of a shake or a flip neither hides nor repeats it"
   rig.turn_to(Attitude { incline: 180.0 }, 200ms)
   rig.hold(2s)
   expect rig.gestures == [:shake, :flip]
+}
+
+test "a turn that's waiting is dropped when the device is laid flat" {
+  var rig = locked_and_twisted([90.0])
+  rig.tracker.set_touches(1)
+  rig.unlock()
+  rig.turn_to(Attitude { incline: 0.0, roll: 90.0 }, 500ms)
+  rig.tracker.set_touches(0)
+  rig.hold(60s)
+  rig.attitude.roll = each(-35.0, 30.0)
+  rig.turn_to(Attitude { ..rig.attitude, incline: 60.0 }, 1s)
+  rig.hold(5s)
+  expect rig.turns == [] and rig.gestures == [:lift]
+}
+
+test "unlocking doesn't take an offer that the device has turned far away from" {
+  var rig = locked_and_twisted([90.0])
+  rig.turn_to(Attitude { incline: 60.0, roll: -45.0 }, 500ms)
+  rig.hold(5s)
+  expect rig.suggestion == :landscape_left
+  rig.unlock()
+  rig.hold(5s)
+  expect rig.turns == []
+}
+
+test "nor one that it turned back from under a finger" {
+  var rig = locked_and_twisted([90.0])
+  rig.tracker.set_touches(1)
+  rig.twist([0.0])
+  rig.hold(1s)
+  rig.tracker.set_touches(0)
+  rig.unlock()
+  rig.twist([0.0, 40.0])
+  expect rig.turns == []
+}
+
+test "it still takes one that the device has only relaxed from" {
+  var rig = locked_and_twisted([90.0, 30.0])
+  rig.unlock()
+  expect rig.turns == [:landscape_left]
+}
+
+test "a shake that throws gravity flat doesn't drop the turn" {
+  var rig = locked_and_twisted([90.0])
+  rig.rest_on([Attitude { incline: 45.0, roll: 90.0 }])
+  rig.tracker.set_touches(1)
+  rig.unlock()
+  rig.push(1s, seconds => vec3(0.0, 0.0, 30.0 * wave(3.0, seconds)))
+  rig.tracker.set_touches(0)
+  while rig.tracker.is_shaking() {
+    expect rig.turns == []
+    rig.hold(20ms)
+  }
+
+  expect rig.turns == [:landscape_left] and rig.gestures == [:shake]
 }
