@@ -140,6 +140,70 @@ pub fn unlocking_stays_put_when_flat(edit tracker: Tracker) -> Bool {
   tracker.orientation() != before
 }
 
+// Returns whether unlocking turned the screen.
+pub fn unlocking_suits_the_grip(edit tracker: Tracker) -> Bool {
+  claim if result { suits_the_grip(tracker) }
+
+  before = tracker.orientation()
+  tracker.unlock()
+  tracker.orientation() != before
+}
+
+// This has no exception for a turn that unlocking owes.
+pub fn a_turn_suits_the_grip(edit tracker: Tracker, sample: Sample) -> Bool {
+  claim if result and tracker.locked_to() is none { suits_the_grip(tracker) }
+
+  turns(edit tracker, sample)
+}
+
+// Whether the screen is within 112.5° of both gravity and the sample, and neither is clearly in
+// another orientation that's allowed.
+spec fn suits_the_grip(tracker: Tracker) -> Bool {
+  tracker.gravity() is some(gravity)
+    and tracker.latest_acceleration() is some(acceleration)
+    and suits(tracker, gravity)
+    and suits(tracker, acceleration)
+}
+
+spec fn suits(tracker: Tracker, a: Vector) -> Bool {
+  is_held_in(tracker.orientation(), a)
+    or (not is_turned_from(tracker.orientation(), a)
+      and every other in tracker.allowed() { not (is_raised(a) and is_held_in(other, a)) })
+}
+
+// Returns false if an offer or a waiting turn is ever left once the device lies flat: the sample
+// and gravity are, and there's been no movement of 8 m/s² for 200 ms, or since a gap.
+pub fn keeps_no_offer_once_flat(edit tracker: Tracker, inputs: [Input]) -> Bool {
+  claim result
+
+  tracker.restart()
+  var now: Duration? = none, last_moved: Duration? = none
+  for input in inputs {
+    invariant now == tracker.latest_time()
+
+    sample = match input {
+      :sample(next) => next
+      :call(call) => {
+        _ = interrupts(edit tracker, call)
+        continue
+      }
+    }
+
+    acceleration = corrected(tracker, sample)
+    update = tracker.add(sample) catch _ { continue }
+    gravity = tracker.gravity() else return false
+    if is_gap(now, sample.at) { last_moved = none }
+    now = sample.at
+    if is_moving(tracker, 8.0) { last_moved = sample.at }
+    is_calm = not (last_moved is some(moved) and sample.at - moved < 200ms)
+    if is_calm and is_nearly_flat(gravity) and is_nearly_flat(acceleration) {
+      if update.suggestion is not none or tracker.owed_turn() is not none { return false }
+    }
+  }
+
+  true
+}
+
 // Returns false if a sample makes a new suggestion, and unlocking then doesn't take it at once.
 pub fn unlocking_takes_a_new_suggestion(edit tracker: Tracker, sample: Sample) -> Bool {
   claim result
@@ -676,6 +740,16 @@ fn is_held_in(orientation: Orientation, a: Vector) -> Bool {
     :landscape_left => a.y.abs() <= 0.4142 * a.x
     :upside_down => a.x.abs() <= 0.4142 * -a.y
     :landscape_right => a.y.abs() <= 0.4142 * -a.x
+  }
+}
+
+// Whether the screen's top is more than 112.5° from the highest direction on it.
+spec fn is_turned_from(orientation: Orientation, a: Vector) -> Bool {
+  match orientation {
+    :portrait => -a.y > 0.4142 * a.x.abs()
+    :landscape_left => -a.x > 0.4142 * a.y.abs()
+    :upside_down => a.y > 0.4142 * a.x.abs()
+    :landscape_right => a.x > 0.4142 * a.y.abs()
   }
 }
 
