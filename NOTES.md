@@ -1,7 +1,7 @@
 # Notes
 
 ## Open questions
-- **May unlocking turn the screen while the device is flat, shaken or touched?** The ticket says that it turns straight away, but a suggestion can be on offer at those times, and rule 1 forbids a turn then. Rule 1 is kept, so the turn waits, as an accepted suggestion does. An app whose switch unlocks with a finger still down sees the turn at the first sample after the finger lifts.
+None.
 
 ## Rules that must always hold
 1. My screen never turns while the device is nearly flat, being shaken or being touched, unless a new screen forbids its orientation.
@@ -9,13 +9,14 @@
 3. My screen is never in an orientation that it doesn't allow.
 4. When I've locked rotation, turning the device only gets me a suggestion.
 5. One continuous shake is reported once.
-6. A single bump is never a shake.
+6. A single bump within README.md's limits is never a shake.
 7. Ordinary walking isn't a shake, a flip, a lift or a turn.
 8. While I calibrate, nothing I do with the device turns the screen or counts as a gesture.
 9. A calibration that fails or is cancelled leaves my correction as it was.
 10. If I never calibrate or set a correction, every answer is as it was before there were corrections.
-11. When I unlock, I get the orientation that was on offer, without turning the device again. That's at once, unless rule 1 makes it wait.
+11. When I unlock, I get the orientation that was on offer, without turning the device again. That's at once, unless rule 1 or 13 stands in the way, or I'm clearly holding it in another allowed orientation.
 12. Unlocking never gives me an orientation that the screen doesn't allow.
+13. Unlocking never turns my screen to an orientation that's over 112.5° from how I hold it, or that was offered before I laid the device flat.
 
 ## Other rules
 - "Nearly flat" is within 20° of level, face up or down. It's also whenever a whole 1 g points within 20° of straight through the screen, which is what such a device reads when it's pushed level. It stays so through a dip in the road, for up to 0.5 s.
@@ -36,8 +37,9 @@
 
 ### A turn that unlocking has to wait for
 - Rotation is unlocked at once, and the suggestion goes. The screen turns at the first sample at which the device isn't flat, shaken or touched. After a gap or a `restart`, that's 0.35 s or more later.
-- It also waits through a calibration, and while the device is clearly held in another allowed orientation, so that the screen doesn't turn and turn straight back.
-- It's dropped if the device settles in another allowed orientation, a new screen forbids it, or rotation is locked again. That lock is in the orientation that's showing.
+- It also waits through a calibration, and while the device is clearly held in another allowed orientation, or is twisted more than 112.5° from the one offered. That holds at the moment of unlocking too, and either gravity or the latest sample is enough to show it.
+- It's dropped if the device is laid flat or settles in another allowed orientation, a new screen forbids it, or rotation is locked again. That lock is in the orientation that's showing.
+- For that, "laid flat" is gravity and the sample within 20° of level, with no movement of 8 m/s² seen in the last 0.2 s. So a shake in the hand doesn't drop it, and a touch or a calibration doesn't save it.
 
 ### The correction
 - A sample is corrected by subtracting each axis's offset and dividing by its gain. Gains run from 0.8 to 1.2, and offsets from -2 to 2 m/s². Everything goes by corrected samples, except refusing one and calibrating. Only `set_correction` and a calibration that succeeds change the correction.
@@ -57,6 +59,7 @@
 
 ### Decided by the owner
 - **A screen that forbids the current orientation.** `allow` switches at once, even while the device is flat, shaken or touched, and only if it has to. Otherwise a landscape-only game that's opened on a table would stay in portrait for good.
+- **Unlocking while the device is flat, shaken or touched.** The turn waits, as an accepted suggestion does, so rule 1 is kept. An app whose switch unlocks with a finger still down sees the turn at the first sample after the finger lifts.
 - **A lift** is picking up a device that was lying still, and tilting it to be looked at. Raising it while it stays level isn't one, since an elevator does the same.
 - **A strong, slightly tilted reading** is taken for a push, as in a braking car. The cost is that an uncorrected sensor that reads 2% high has to be raised 33° for a turn or a lift, in place of 25°, and one that reads 5% high 39°. One that reads low hides a push: at 5% low, a device at 12° may turn in a car. Calibrating mends both. The package never learns the sensor's scale by itself, since a long push or an elevator would mislead it.
 - **A bouncing, slightly tilted reading** may be a walker or a braking car on a rough road. They only differ on average, so the tracker waits. The cost is that a device that's held at 25° to 35° on a walk may take a few seconds to turn, or not turn until the walker stops, and its lift may be missed. `deepest_dip` in core/clearance.stet sets the line.

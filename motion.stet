@@ -169,6 +169,10 @@ pub fn Tracker.add(edit self, sample: Sample) -> Update fails BadSample {
     @orientation() == choice or @orientation() == (old self).orientation()
   }
 
+  claim if @orientation() != (old self).orientation() and @locked_to() is none {
+    @is_suited_by(@orientation())
+  }
+
   claim @owed_turn() is none
     or (@owed_turn() == (old self).owed_turn() and @orientation() == (old self).orientation())
 
@@ -234,7 +238,11 @@ fn Tracker.recognize(edit self, reading: Reading, is_off_level: Bool) -> Gesture
 }
 
 fn Tracker.rotate(edit self, reading: Reading, is_off_level: Bool) {
-  if is_flat(reading.gravity) { @screen.forget_pose() }
+  if is_flat(reading.gravity) {
+    @screen.forget_pose()
+    if is_flat(reading.acceleration) and not @shake.is_mid_stroke() { @screen.drop_owed_turn() }
+  }
+
   if @touches > 0 { return }
   settled = @settling.follow(reading)
   if not is_off_level or @shake.is_agitated() { return }
@@ -244,7 +252,7 @@ fn Tracker.rotate(edit self, reading: Reading, is_off_level: Bool) {
     @screen.note_pose(settled)
   } else {
     @screen.follow(settled)
-    @screen.catch_up(@settling.candidate)
+    @screen.catch_up(reading)
   }
 }
 
@@ -302,14 +310,15 @@ pub fn Tracker.lock(edit self) {
 }
 
 // Unlocks rotation, and turns the screen at once to any suggestion that's on offer. If the device
-// is flat, shaken or touched, that turn waits for the next sample at which it isn't.
+// is flat, shaken or touched, or held in a way that the suggestion doesn't suit, that turn waits
+// for the next sample at which it isn't. Laying the device flat drops it.
 pub fn Tracker.unlock(edit self) {
   spec before = (old self).orientation()
   claim @locked_to() is none and @suggestion() is none
   claim if (old self).locked_to() is none { identical(self, old self) }
   claim match (old self).suggestion() {
     none => @orientation() == before and @owed_turn() == (old self).owed_turn()
-    some(offer) => if (old self).is_free_to_turn() {
+    some(offer) => if (old self).is_free_to_turn() and (old self).is_suited_by(offer) {
       @orientation() == offer and @owed_turn() is none
     } else {
       @orientation() == before and @owed_turn() == offer
@@ -319,7 +328,11 @@ pub fn Tracker.unlock(edit self) {
   claim @allowed().has(@orientation())
   claim if @touches > 0 or @is_shaking() or @is_calibrating() { @orientation() == before }
 
-  @screen.unlock(@suggestion(), @is_free_to_turn())
+  offer = @suggestion()
+  @screen.unlock(offer)
+  if offer is not none and @is_free_to_turn() and @latest is some(latest) {
+    @screen.catch_up(latest.reading)
+  }
 }
 
 // Whether the device isn't flat, shaken or touched, for a turn between samples. The correction may
@@ -491,6 +504,10 @@ internal spec fn Tracker.shake_state(self) -> Shake { @shake }
 internal spec fn Tracker.flip_state(self) -> Flip { @flip }
 internal spec fn Tracker.lift_state(self) -> Lift { @lift }
 internal spec fn Tracker.sides_state(self) -> Sides { @sides }
+
+internal spec fn Tracker.is_suited_by(self, orientation: Orientation) -> Bool {
+  @latest is some(latest) and @screen.suits(orientation, latest.reading)
+}
 
 // Whether no turn, flip or lift has begun.
 internal spec fn Tracker.has_nothing_under_way(self) -> Bool {

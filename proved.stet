@@ -153,7 +153,13 @@ pub fn unlocking_suits_the_grip(edit tracker: Tracker) -> Bool {
 pub fn a_turn_suits_the_grip(edit tracker: Tracker, sample: Sample) -> Bool {
   claim if result and tracker.locked_to() is none { suits_the_grip(tracker) }
 
-  turns(edit tracker, sample)
+  has_turned = turns(edit tracker, sample)
+  proof judges_the_grip(tracker)
+  has_turned
+}
+
+proof fn judges_the_grip(tracker: Tracker) {
+  claim tracker.is_suited_by(tracker.orientation()) == suits_the_grip(tracker)
 }
 
 // Whether the screen is within 112.5° of both gravity and the sample, and neither is clearly in
@@ -166,9 +172,9 @@ spec fn suits_the_grip(tracker: Tracker) -> Bool {
 }
 
 spec fn suits(tracker: Tracker, a: Vector) -> Bool {
-  is_held_in(tracker.orientation(), a)
+  clearly_held_in(a) == tracker.orientation()
     or (not is_turned_from(tracker.orientation(), a)
-      and every other in tracker.allowed() { not (is_raised(a) and is_held_in(other, a)) })
+      and not (clearly_held_in(a) is some(other) and tracker.allowed().has(other)))
 }
 
 // Returns false if an offer or a waiting turn is ever left once the device lies flat: the sample
@@ -180,6 +186,12 @@ pub fn keeps_no_offer_once_flat(edit tracker: Tracker, inputs: [Input]) -> Bool 
   var now: Duration? = none, last_moved: Duration? = none
   for input in inputs {
     invariant now == tracker.latest_time()
+    invariant tracker.shake_state().has_stirred == (last_moved is not none)
+    invariant if last_moved is some(moved) {
+      now is some(time)
+        and moved <= time
+        and tracker.shake_state().calm_for >= min(time - moved, 200ms)
+    }
 
     sample = match input {
       :sample(next) => next
@@ -204,25 +216,32 @@ pub fn keeps_no_offer_once_flat(edit tracker: Tracker, inputs: [Input]) -> Bool 
   true
 }
 
-// Returns false if a sample makes a new suggestion, and unlocking then doesn't take it at once.
+// Returns false if a sample makes a new suggestion, and unlocking then doesn't take it at once. A
+// sample that turns the screen back to the user's choice may only uncover an old one.
 pub fn unlocking_takes_a_new_suggestion(edit tracker: Tracker, sample: Sample) -> Bool {
   claim result
 
-  before = tracker.suggestion()
+  (before, showing) = (tracker.suggestion(), tracker.orientation())
   update = tracker.add(sample) catch _ { return true }
+  if update.orientation != showing { return true }
   tracker.unlock()
   update.suggestion is none
     or update.suggestion == before
     or update.suggestion == tracker.orientation()
 }
 
-// A sample only ends a turn that's owed by making it, or if the device is held in another
-// orientation, which the screen then has.
+// A sample only ends a turn that's owed by making it, if the device is held in another orientation,
+// which the screen then has, or if it's flat and not moving hard.
 pub fn never_loses_an_owed_turn(edit tracker: Tracker, sample: Sample) {
   claim if (old tracker).owed_turn() is some(owed) {
     tracker.owed_turn() == owed
       or tracker.orientation() == owed
       or is_held_in(tracker.orientation(), corrected(old tracker, sample))
+      or (tracker.gravity() is some(gravity)
+        and tracker.latest_acceleration() is some(acceleration)
+        and is_nearly_flat(gravity)
+        and is_nearly_flat(acceleration)
+        and not is_moving(tracker, 8.0))
   }
 
   _ = tracker.add(sample) catch _ { return }
@@ -741,6 +760,15 @@ fn is_held_in(orientation: Orientation, a: Vector) -> Bool {
     :upside_down => a.x.abs() <= 0.4142 * -a.y
     :landscape_right => a.y.abs() <= 0.4142 * -a.x
   }
+}
+
+spec fn clearly_held_in(a: Vector) -> Orientation? {
+  if not is_raised(a) { return none }
+  if is_held_in(:portrait, a) { return :portrait }
+  if is_held_in(:landscape_left, a) { return :landscape_left }
+  if is_held_in(:upside_down, a) { return :upside_down }
+  if is_held_in(:landscape_right, a) { return :landscape_right }
+  none
 }
 
 // Whether the screen's top is more than 112.5° from the highest direction on it.

@@ -62,6 +62,19 @@ pub fn clear_orientation(acceleration: Vector) -> Orientation? {
   none
 }
 
+// Whether the device is twisted more than 112.5° from this orientation, which takes it past the
+// whole of the next one.
+pub fn is_twisted_from(orientation: Orientation, acceleration: Vector) -> Bool {
+  x = acceleration.x
+  y = acceleration.y
+  match orientation {
+    :portrait => -y > tan_22_5 * x.abs()
+    :landscape_left => -x > tan_22_5 * y.abs()
+    :upside_down => y > tan_22_5 * x.abs()
+    :landscape_right => x > tan_22_5 * y.abs()
+  }
+}
+
 fn along_screen_squared(acceleration: Vector) -> F64 {
   squared(acceleration.x) + squared(acceleration.y)
 }

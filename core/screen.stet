@@ -1,7 +1,8 @@
 // Decides the screen's orientation, from how the device is held, what the screen allows and the
 // rotation lock.
 
-import ./pose { Orientation }
+import ./gravity { Reading, Vector }
+import ./pose { Orientation, clear_orientation, is_twisted_from }
 
 pub type Screen {
   pub readonly orientation: Orientation,
@@ -14,7 +15,7 @@ pub type Screen {
   // The user's choice, while rotation is locked. The screen returns to it whenever that's allowed.
   pub readonly locked_to: Orientation? = none,
 
-  // A suggestion that unlocking took, until the screen is free to turn to it.
+  // A suggestion that unlocking took, until the screen turns to it or the device is laid flat.
   pub readonly owed: Orientation? = none,
 }
   claim @allowed.has(@orientation)
@@ -44,12 +45,24 @@ pub fn Screen.follow(edit self, settled: Orientation?) {
   if among(@allowed, @locked_to else settled) is some(target) { @turn_to(target) }
 }
 
-// Makes the turn that unlocking owes. That waits while the device is clearly in another allowed
-// orientation, since the screen would only turn back once it had settled there.
-pub fn Screen.catch_up(edit self, pose: Orientation?) {
-  owed = @owed else return
-  if pose == owed or among(@allowed, pose) is none { @turn_to(owed) }
+// Makes the turn that unlocking owes, if it suits how the device is held.
+pub fn Screen.catch_up(edit self, reading: Reading) {
+  if @owed is some(owed) and @suits(owed, reading) { @turn_to(owed) }
 }
+
+// Gravity lags, so the sample has to agree.
+pub fn Screen.suits(self, target: Orientation, reading: Reading) -> Bool {
+  @suits_one(target, reading.gravity) and @suits_one(target, reading.acceleration)
+}
+
+// If the device is clearly in another allowed orientation, the screen would only turn back once it
+// had settled there.
+fn Screen.suits_one(self, target: Orientation, acceleration: Vector) -> Bool {
+  pose = clear_orientation(acceleration)
+  pose == target or (among(@allowed, pose) is none and not is_twisted_from(target, acceleration))
+}
+
+pub fn Screen.drop_owed_turn(edit self) { @owed = none }
 
 fn Screen.turn_to(edit self, target: Orientation) {
   proved require @allowed.has(target)
@@ -78,11 +91,10 @@ pub fn Screen.lock(edit self) {
   @owed = none
 }
 
-// Turns to `offer` now if the screen is free to, and otherwise owes that turn.
-pub fn Screen.unlock(edit self, offer: Orientation?, is_free: Bool) {
+// Owes a turn to `offer`, if there is one.
+pub fn Screen.unlock(edit self, offer: Orientation?) {
   @locked_to = none
-  target = among(@allowed, offer) else return
-  if is_free { @turn_to(target) } else { @owed = target }
+  @owed = among(@allowed, offer) else @owed
 }
 
 pub fn Screen.suggestion(self) -> Orientation? {

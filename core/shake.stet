@@ -17,6 +17,9 @@ const end_time = 500ms
 // The sample that follows some lost ones may fall between two strokes, and mustn't end the shake.
 const most_calm_per_sample = 200ms
 
+// Even a slow shake isn't calm for this long between two strokes.
+const longest_lull = 200ms
+
 // A bump has a hit, a rebound and perhaps some ringing, and is over sooner than this.
 const strokes_needed = 4
 const time_needed = 400ms
@@ -33,6 +36,9 @@ pub type Shake {
   // Whether a shake has been reported, and hasn't ended.
   pub readonly is_shaking: Bool = false,
   pub readonly calm_for: Duration = 0s,
+
+  // Whether anything has stirred since the samples began, or since a gap in them.
+  pub readonly has_stirred: Bool = false,
   pub readonly run: Run? = none,
 
   // It outlasts a run, since ringing can break off and begin another.
@@ -94,10 +100,11 @@ pub fn Shake.wait(edit self, movement: Vector, elapsed: Duration) {
 }
 
 fn Shake.measure(edit self, strength: F64, elapsed: Duration) {
-  @calm_for = if strength >= stir_strength {
-    0s
+  if strength >= stir_strength {
+    @calm_for = 0s
+    @has_stirred = true
   } else {
-    @calm_for + min(elapsed, most_calm_per_sample)
+    @calm_for += min(elapsed, most_calm_per_sample)
   }
 
   // Its spans begin with a stroke, so that a knock out of the blue is remembered for all three.
@@ -110,6 +117,10 @@ fn Shake.measure(edit self, strength: F64, elapsed: Duration) {
 
 // Whether the device is being shaken, or may be between the first strokes of a shake.
 pub fn Shake.is_agitated(self) -> Bool { @is_shaking or @calm_for < longest_stroke }
+
+// Whether a stroke may be making the device seem to lie flat. Unlike `is_agitated`, it goes only by
+// what's been seen, and is soon over, so that a short rest after a hard landing still counts.
+pub fn Shake.is_mid_stroke(self) -> Bool { @has_stirred and @calm_for < longest_lull }
 
 // For a gap in the samples. Nobody saw the device calm down, so a shake carries on across it.
 pub fn Shake.interrupt(edit self) {

@@ -2,7 +2,7 @@
 
 import motion { Correction, Orientation }
 import vectors { vec3 }
-import ./rig { Attitude, Rig, is_near, sensor_s, wave }
+import ./rig { Attitude, Percent, Rate, Rig, between, is_near, sensor_s, wave }
 
 // Twists the device to each angle in 0.5 s, at 60° from level, and holds it there for 2 s.
 fn Rig.twist(edit self, rolls: [F64]) {
@@ -195,12 +195,10 @@ test "it comes at the first sample after the finger lifts, and unlocking again d
   expect rig.turns == [:landscape_left]
 }
 
-test "it waits through a shake, a rest on a table and a calibration" {
+test "it waits through a shake and a calibration" {
   var rig = unlocked_by_a_finger()
   rig.tracker.set_touches(0)
   rig.shake(2s)
-  rig.attitude = Attitude { incline: 0.0, roll: 55.0 }
-  rig.hold(5s)
   rig.tracker.start_calibration()
   rig.twist([55.0])
   rig.tracker.cancel_calibration()
@@ -318,4 +316,65 @@ test "a shake that throws gravity flat doesn't drop the turn" {
   }
 
   expect rig.turns == [:landscape_left] and rig.gestures == [:shake]
+}
+
+test "nor does any other in a hand that holds it at 30° or more" (
+  rate: Rate,
+  raised: Percent,
+  force: Percent,
+  pace: Percent,
+  slant: Percent,
+) {
+  var rig = Rig { ..unlocked_by_a_finger(), period: 1s / rate }
+  rig.rest_on([Attitude { incline: between(30.0, 90.0, raised), roll: 55.0 }])
+  direction = Attitude { incline: between(0.0, 360.0, slant), roll: 55.0 }.gravity() / 9.81
+  hertz = between(1.5, 7.5, pace)
+  rig.push(2s, seconds => direction * between(15.0, 80.0, force) * wave(hertz, seconds))
+  rig.tracker.set_touches(0)
+  rig.hold(2s)
+  expect rig.turns == [:landscape_left]
+}
+
+type Landing = gentle | hard | calibrating | sparse
+
+test "lying flat drops it, however briefly, and whatever else is going on" {
+  var rig = unlocked_by_a_finger()
+  landing = each(Landing.all)
+  if landing == :calibrating { rig.tracker.start_calibration() }
+  if landing == :sparse { rig.period = 1s }
+  rig.turn_to(Attitude { incline: each(0.0, 10.0, 180.0), roll: 55.0 }, 500ms)
+  if landing == :hard { rig.push(20ms, _ => vec3(0.0, 0.0, 30.0)) }
+  rig.hold(240ms)
+  rig.period = 20ms
+  rig.tracker.cancel_calibration()
+  rig.tracker.set_touches(0)
+  rig.twist([55.0])
+  expect rig.turns == []
+}
+
+test "it waits while the device is twisted over 112.5° away, and comes if it's brought back" {
+  // Neither of the orientations beside landscape left is allowed.
+  (roll, is_too_far) = each((-21.0, false), (-24.0, true), (201.0, false), (204.0, true))
+  var rig = Rig.noiseless(Attitude { incline: 60.0, roll: 270.0 })
+  rig.tracker.allow([:landscape_left, :landscape_right])
+  rig.tracker.lock()
+  rig.twist([90.0])
+  rig.tracker.set_touches(1)
+  rig.twist([roll])
+  rig.turns = []
+  if each(false, true) { rig.tracker.set_touches(0) }
+  rig.unlock()
+  rig.tracker.set_touches(0)
+  rig.hold(5s)
+  expect rig.turns.is_empty() == is_too_far
+  rig.twist([if roll < 0.0 { 0.0 } else { 180.0 }])
+  expect rig.turns == [:landscape_left]
+}
+
+test "unlocking in the middle of a quick twist back doesn't turn there and back" {
+  var rig = locked_and_twisted([90.0])
+  rig.turn_to(Attitude { incline: 60.0, roll: 15.0 }, 300ms)
+  rig.unlock()
+  rig.hold(2s)
+  expect rig.turns == []
 }
