@@ -84,6 +84,16 @@ test "a lift begins with a second of lying still" (rate: Rate) {
   expect rig.gestures == List.filled(lifts, :lift)
 }
 
+test "that second counts from when the device was put down" {
+  (rest, lifts) = each((1.5s, 1), (1.1s, 1), (800ms, 0))
+  var rig = Rig.noiseless(upright(0.0))
+  rig.turn_to(face_up, 500ms)
+  rig.hold(rest)
+  rig.turn_to(reading_pose, 500ms)
+  rig.hold(5s)
+  expect rig.gestures == List.filled(lifts, :lift)
+}
+
 test "a lift has 3 s from when the device last lay still" (rate: Rate) {
   // Turning and being held take about 0.6 s more.
   (pause, lifts) = each((2.2s, 1), (2.5s, 0))
