@@ -1,5 +1,6 @@
+import random
 import vectors { vec3 }
-import ./rig { Attitude, Rate, Rig, face_down, face_up, upright, wave }
+import ./rig { Attitude, Percent, Rate, Rig, between, face_down, face_up, upright, wave }
 
 const reading_pose = Attitude { incline: 50.0 }
 
@@ -92,6 +93,25 @@ test "that second counts from when the device was put down" {
   rig.turn_to(reading_pose, 500ms)
   rig.hold(5s)
   expect rig.gestures == List.filled(lifts, :lift)
+}
+
+test "it does so from any pose, at any speed, with a noisy sensor" (
+  rate: Rate,
+  start: Percent,
+  roll: Percent,
+  tip: Percent,
+  speed: Percent,
+  seed: u32,
+) {
+  (rest, lifts) = each((1.1s, 1), (800ms, 0))
+  held = Attitude { incline: between(45.0, 135.0, start), roll: between(0.0, 360.0, roll) }
+  incline = between(0.0, 18.0, tip)
+  var rig = Rig { ..Rig(held, rate), rng: random.new(seed) }
+  rig.turn_to(Attitude { ..held, incline: each(incline, 180.0 - incline) }, 100ms + 6ms * speed)
+  rig.hold(rest)
+  rig.turn_to(Attitude { ..held, incline: 50.0 }, 500ms)
+  rig.hold(2s)
+  expect rig.gestures.count(gesture => gesture == :lift) == lifts
 }
 
 test "a lift has 3 s from when the device last lay still" (rate: Rate) {
