@@ -32,6 +32,7 @@ None.
 - A locked screen goes back to the user's choice once that's allowed again, and the device isn't flat, shaken or touched.
 - A suggestion stays through a touch. It's withdrawn when the device is laid flat or settles another way.
 - A screen stays in view through a shake, but only comes into view while the device isn't being shaken. The 0.35 s after the first sample, a gap or a `restart` count as shaken.
+- A lift's second of rest counts from when the samples came within 0.3 m/s² of their mean, which allows for noise of 0.05 m/s². On a surface that vibrates, or with a much noisier sensor, it counts from when gravity stays within 0.3 m/s², which is up to a second later.
 - After a flip, the screen has to be in view again before the next. After a lift, the device has to lie still again.
 - The neutral pose belongs to the device, and doesn't move when the screen turns. Tilt follows gravity, so it lags by about 0.2 s, and there's none in a fall.
 

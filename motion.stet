@@ -20,6 +20,7 @@ import ./core/screen { Screen }
 import ./core/settling { Settling }
 import ./core/shake { Shake }
 import ./core/sides { Sides }
+import ./core/stillness { Stillness }
 import ./core/tilt
 
 // An acceleration in m/s². With the device upright and facing its user, x points right, y points up
@@ -516,6 +517,7 @@ internal spec fn Tracker.has_nothing_under_way(self) -> Bool {
     and @flip.since_in_view is none
     and @flip.rest.anchor is none
     and @lift.since_rest is none
+    and identical(@lift.stillness, Stillness.new())
     and @lift.rest.anchor is none
     and @lift.look.anchor is none
 }

@@ -6,6 +6,7 @@ import vectors { vec3 }
 import ./core/pace { Pace }
 import ./core/shake { Run }
 import ./core/steady { Steady }
+import ./core/stillness { Stillness }
 import ./motion { Correction, Gesture, Orientation, Sample, Tracker, Vector }
 
 // Whether a sample turned the screen.
@@ -637,16 +638,17 @@ pub fn only_reports_a_real_flip(edit tracker: Tracker, inputs: [Input]) -> Bool 
 
 // Checks each lift that's reported. The device lay flat and still at most 3 s before, and since any
 // earlier lift, gap, calibration or change of correction. Gravity has been raised and in view for
-// 300 ms, and the sample is in view and not flat.
+// 300 ms, and the sample is in view and not flat. Either gravity or the samples may show the rest.
 pub fn only_reports_a_real_lift(edit tracker: Tracker, inputs: [Input]) -> Bool {
   claim result
 
   tracker.restart()
-  var now: Duration? = none, rest: Rest? = none
+  var now: Duration? = none, rest: Rest? = none, stillness = Stillness.new()
   var rested_at: Duration? = none, up_since: Duration? = none
   for input in inputs {
     invariant now == tracker.latest_time()
     invariant is_calibrating(tracker) or identical(tracker.lift_state().rest.anchor, rest?.gravity)
+    invariant is_calibrating(tracker) or identical(tracker.lift_state().stillness, stillness)
     invariant if rest is some(still) { now is some(time) and still.since <= time }
     invariant is_calibrating(tracker) or has_lasted(tracker.lift_state().rest, rest?.since, now)
     invariant if tracker.lift_state().since_rest is some(since) and not is_calibrating(tracker) {
@@ -659,7 +661,10 @@ pub fn only_reports_a_real_lift(edit tracker: Tracker, inputs: [Input]) -> Bool 
     sample = match input {
       :sample(next) => next
       :call(call) => {
-        if interrupts(edit tracker, call) { (rest, rested_at, up_since) = (none, none, none) }
+        if interrupts(edit tracker, call) {
+          (rest, rested_at, up_since, stillness) = (none, none, none, Stillness.new())
+        }
+
         continue
       }
     }
@@ -668,7 +673,11 @@ pub fn only_reports_a_real_lift(edit tracker: Tracker, inputs: [Input]) -> Bool 
     acceleration = corrected(tracker, sample)
     update = tracker.add(sample) catch _ { continue }
     gravity = tracker.gravity() else return false
-    if is_gap(now, sample.at) { (rest, rested_at, up_since) = (none, none, none) }
+    if is_gap(now, sample.at) {
+      (now, rest, rested_at, up_since, stillness) = (none, none, none, none, Stillness.new())
+    }
+
+    stillness.follow(acceleration, 0.3, sample.at - (now else sample.at))
     now = sample.at
     still = if rest is some(before) and (gravity - before.gravity).length() <= 0.3 {
       before
@@ -677,14 +686,17 @@ pub fn only_reports_a_real_lift(edit tracker: Tracker, inputs: [Input]) -> Bool 
     }
 
     rest = still
-    if is_nearly_flat(gravity) and sample.at - still.since >= 1s { rested_at = sample.at }
+    is_still = sample.at - still.since >= 1s or stillness.duration >= 1s
+    if is_nearly_flat(gravity) and is_still { rested_at = sample.at }
     up_since = if is_raised(gravity) and is_in_view(gravity) {
       up_since else sample.at
     } else {
       none
     }
 
-    if was_calibrating { (rest, rested_at, up_since) = (none, none, none) }
+    if was_calibrating {
+      (rest, rested_at, up_since, stillness) = (none, none, none, Stillness.new())
+    }
 
     if update.gesture == :lift {
       rested = rested_at else return false

@@ -1,8 +1,9 @@
 // Recognizes a lift: the device was lying still, and has just been raised to be looked at.
 
 import ./gravity { Reading }
-import ./pose { is_flat, is_in_view, is_raised }
+import ./pose { is_flat, is_in_view, is_raised, is_weightless }
 import ./steady { Steady }
+import ./stillness { Stillness }
 
 // The drift is in m/s². It's less than the gentlest walk, so a device that's carried flat isn't
 // lying still.
@@ -19,7 +20,11 @@ const look_time = 300ms
 const look_drift = 0.175
 
 pub type Lift {
+  // The samples show a rest from when it begins. Gravity takes up to a second longer, but it shows
+  // one on a surface that's vibrating.
+  pub readonly stillness: Stillness = Stillness.new(),
   pub readonly rest: Steady = Steady.new(),
+
   pub readonly look: Steady = Steady.new(),
   pub readonly since_flat: Duration = 0s,
 
@@ -34,7 +39,11 @@ pub fn Lift.follow(edit self, reading: Reading, is_off_level: Bool, is_agitated:
   if edit @since_rest is some(since) { since += reading.elapsed }
   @since_flat = if is_flat(reading.gravity) { 0s } else { @since_flat + reading.elapsed }
   @rest.follow(reading.gravity, rest_drift, reading.elapsed)
-  if is_flat(reading.gravity) and @rest.duration >= rest_time { @since_rest = 0s }
+  @stillness.follow(reading.acceleration, rest_drift, reading.elapsed)
+
+  // The samples of a fall are as even as those of a rest.
+  is_still = @stillness.duration >= rest_time and not is_weightless(reading.acceleration)
+  if is_flat(reading.gravity) and (is_still or @rest.duration >= rest_time) { @since_rest = 0s }
   if not is_raised(reading.gravity) or not is_in_view(reading.gravity) {
     @look = Steady.new()
     return false

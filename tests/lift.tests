@@ -114,6 +114,21 @@ test "it does so from any pose, at any speed, with a noisy sensor" (
   expect rig.gestures.count(gesture => gesture == :lift) == lifts
 }
 
+test "a table that vibrates is still a rest, and a fall isn't" (rate: Rate) {
+  var rig = Rig(upright(0.0), rate)
+  rig.turn_to(face_up)
+  is_table = each(false, true)
+  if is_table {
+    rig.push(3s, seconds => vec3(0.0, 0.0, wave(11.0, seconds)))
+  } else {
+    rig.play(1.1s, _ => vec3(0.0, 0.0, 0.5))
+  }
+
+  rig.turn_to(reading_pose)
+  rig.hold(2s)
+  expect rig.gestures.has(:lift) == is_table
+}
+
 test "a lift has 3 s from when the device last lay still" (rate: Rate) {
   // Turning and being held take about 0.6 s more.
   (pause, lifts) = each((2.2s, 1), (2.5s, 0))
