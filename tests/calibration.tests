@@ -199,3 +199,32 @@ test "an elevator misleads it, as README.md warns" {
     0.002,
   )
 }
+
+// Gives each side squarely for up to 1.5 s, with no samples between, and stops as it succeeds.
+fn just_calibrated(sensor: Correction, poses: [Attitude]) -> Rig {
+  var rig = calibrating(sensor)
+  for pose in poses {
+    rig.attitude = pose
+    for _ in 0..75 {
+      if rig.tracker.calibration() == :running { rig.hold(20ms) }
+    }
+  }
+
+  expect rig.tracker.calibration() == :succeeded
+  rig
+}
+
+// The degrees of tilt that a new tracker reads in this pose, with the settings that it has now.
+fn Rig.restored_tilt(self) -> F64 {
+  var restored = Rig.with_sensor(@sensor, @attitude)
+  restored.tracker.set_correction(@tracker.correction())
+  restored.tracker.set_neutral(@tracker.gravity() else panic("it has had samples"))
+  restored.hold(3s)
+  tilt = restored.tracker.tilt() else panic("it isn't falling")
+  tilt.right.hypot(tilt.forward)
+}
+
+test "a neutral pose that's saved as it succeeds is restored straight" {
+  rig = just_calibrated(Correction { offset: vec3(1.0, -1.0, 0.0) }, six_sides.reversed())
+  expect rig.restored_tilt() <= 0.5
+}
