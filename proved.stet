@@ -67,10 +67,9 @@ fn interrupts(edit tracker: Tracker, call: Call) -> Bool {
 
 fn is_calibrating(tracker: Tracker) -> Bool { tracker.calibration() == :running }
 
+// It's read by the correction that the caller sees afterward, even if the sample changed that.
 pub fn reads_the_corrected_sample(edit tracker: Tracker, sample: Sample) {
-  claim if succeeds {
-    identical(tracker.latest_acceleration(), some(corrected(old tracker, sample)))
-  }
+  claim if succeeds { identical(tracker.latest_acceleration(), some(corrected(tracker, sample))) }
 
   _ = tracker.add(sample)
 }

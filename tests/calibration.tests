@@ -1,7 +1,10 @@
 import motion { BadCorrection, Correction, Sample, Side }
 import random
 import vectors { vec3 }
-import ./rig { Attitude, Rate, Rig, face_up, is_near, sensor_s, six_sides, upright, wave }
+import ./rig {
+  Attitude, Percent, Rate, Rig, any_correction, face_up, is_near, sensor_s, six_sides, upright,
+  wave,
+}
 
 const ones = vec3(1.0, 1.0, 1.0)
 
@@ -226,5 +229,22 @@ fn Rig.restored_tilt(self) -> F64 {
 
 test "a neutral pose that's saved as it succeeds is restored straight" {
   rig = just_calibrated(Correction { offset: vec3(1.0, -1.0, 0.0) }, six_sides.reversed())
+  expect rig.restored_tilt() <= 0.5
+}
+
+test "whatever it finds, and whichever side is last, gravity agrees with it at once" (
+  parts: [Percent; 6],
+  seed: u32,
+) {
+  // Offsets are halved, so that every side can be taken squarely.
+  drawn = any_correction(parts)
+  var poses = six_sides.map(pose => pose), rng = random.new(seed)
+  rng.shuffle(edit poses)
+  rig = just_calibrated(
+    Correction { gain: drawn.gain.mix(ones, 0.01), offset: drawn.offset / 2.0 },
+    poses,
+  )
+  expect is_near(rig.tracker.gravity(), rig.attitude.gravity(), 0.2)
+  expect is_near(rig.tracker.movement(), vec3(0.0, 0.0, 0.0), 0.2)
   expect rig.restored_tilt() <= 0.5
 }
