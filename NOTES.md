@@ -17,6 +17,7 @@ None.
 11. When I unlock, I get the orientation that was on offer, without turning the device again. That's at once, unless rule 1 or 13 stands in the way, or I'm clearly holding it in another allowed orientation.
 12. Unlocking never gives me an orientation that the screen doesn't allow.
 13. Unlocking never turns my screen to an orientation that's over 112.5° from how I hold it, or that was offered before I laid the device flat.
+14. A correction and a neutral pose that I save together give me the same physical pose when I restore them.
 
 ## Other rules
 - "Nearly flat" is within 20° of level, face up or down. It's also whenever a whole 1 g points within 20° of straight through the screen, which is what such a device reads when it's pushed level. It stays so through a dip in the road, for up to 0.5 s.
@@ -45,7 +46,7 @@ None.
 ### The correction
 - A sample is corrected by subtracting each axis's offset and dividing by its gain. Gains run from 0.8 to 1.2, and offsets from -2 to 2 m/s². Everything goes by corrected samples, except refusing one and calibrating. Only `set_correction` and a calibration that succeeds change the correction.
 - When the correction changes, a turn, flip or lift that was under way is forgotten. A shake and a suggestion carry on, and the change isn't movement. Setting the numbers that are already in use forgets nothing.
-- `set_correction` shows in gravity, movement and tilt at once. What a calibration finds can be read at once, and shows in them from the next sample.
+- A new correction shows in gravity, movement and tilt at once, whether it's set or a calibration finds it.
 - A chosen neutral pose stays the same physical pose, within half a degree. If none was chosen, it's truly face up.
 - `gravity()` stops at 1.2 g. So a saved neutral pose that's that strong has lost its strength, and is taken to be 1 g under each later correction.
 

@@ -97,7 +97,6 @@ pub type Tracker {
   touches: Size = 0,
   neutral: Neutral? = none,
   correction: Correction = Correction {},  // The one that `latest` was read with.
-  found: Correction? = none,  // A calibration's result, until the next sample puts it to use.
   calibration: Calibration = :not_started,
   sides: Sides = Sides.new(),
   latest: Latest? = none,
@@ -108,7 +107,7 @@ pub type Tracker {
   flip: Flip = Flip.new(),
   lift: Lift = Lift.new(),
 }
-  claim is_within_limits(@correction) and is_within_limits(@found else @correction)
+  claim is_within_limits(@correction)
 
   // Only these calls turn the screen, or change what the caller has said.
   claim every pub method except [add, allow, unlock] { @orientation() == (old self).orientation() }
@@ -198,18 +197,20 @@ pub fn Tracker.add(edit self, sample: Sample) -> Update fails BadSample {
   if not is_in_range(sample.acceleration) { fail :out_of_range }
   if @latest is some(latest) and sample.at < latest.at { fail :out_of_order }
 
+  if @latest is some(latest) and sample.at - latest.at > max_sample_gap { @restart() }
+
+  // This comes first, so that the sample that completes a calibration is read with what it found.
+  outcome = if @is_calibrating() { @calibrate(sample) } else { none }
   reading = @read(sample)
   is_off_level = @clearance.follow(reading)
   @was_off_level = is_off_level or (@was_off_level and not seems_flat(reading))
   gesture = @recognize(reading, is_off_level)
   @rotate(reading, is_off_level)
-  if @is_calibrating() { @calibrate(sample.acceleration, reading.elapsed) }
+  if outcome is some(ending) { @end_calibration(ending) }
   Update { orientation: @orientation(), gesture, suggestion: @suggestion() }
 }
 
 fn Tracker.read(edit self, sample: Sample) -> Reading {
-  if @latest is some(latest) and sample.at - latest.at > max_sample_gap { @restart() }
-  if @found is some(found) { @switch_to(found) }
   acceleration = @correction.apply(sample.acceleration)
   reading = match @latest {
     some(latest) => latest.reading.next(acceleration, sample.at - latest.at)
@@ -257,11 +258,12 @@ fn Tracker.rotate(edit self, reading: Reading, is_off_level: Bool) {
   }
 }
 
-fn Tracker.calibrate(edit self, raw: Vector, elapsed: Duration) {
-  @sides.follow(raw, elapsed)
-  readings = @sides.complete() else return
-  @found = fit(readings)
-  @end_calibration(if @found is none { :failed } else { :succeeded })
+// Returns how the calibration ends, if this sample completes it.
+fn Tracker.calibrate(edit self, sample: Sample) -> Calibration? {
+  @sides.follow(sample.acceleration, sample.at - (@latest?.at else sample.at))
+  found = fit(try @sides.complete()) else return :failed
+  @switch_to(found)
+  :succeeded
 }
 
 // Nothing that was done during a calibration counts toward a later turn or gesture.
@@ -384,7 +386,6 @@ pub fn Tracker.set_correction(edit self, new: Correction) fails BadCorrection {
 fn Tracker.switch_to(edit self, new: Correction) {
   proved require is_within_limits(new)
 
-  @found = none
   previous = replace(edit @correction, new)
   if new != previous and edit @latest is some(latest) {
     latest.reading = latest.reading.converted(vector => convert(vector, previous, new))
@@ -461,7 +462,7 @@ pub fn Tracker.suggestion(self) -> Orientation? {
 pub fn Tracker.is_shaking(self) -> Bool { @shake.is_shaking }
 
 // The six numbers to save, and pass to `set_correction` next time.
-pub fn Tracker.correction(self) -> Correction { @found else @correction }
+pub fn Tracker.correction(self) -> Correction { @correction }
 
 pub fn Tracker.calibration(self) -> Calibration { @calibration }
 
@@ -526,7 +527,6 @@ internal spec fn Tracker.has_nothing_under_way(self) -> Bool {
 internal spec fn Tracker.senses_like(self, other: Tracker) -> Bool {
   identical(@latest, other.latest)
     and identical(@correction, other.correction)
-    and identical(@found, other.found)
     and @calibration == other.calibration
     and identical(@sides, other.sides)
     and identical(@clearance, other.clearance)

@@ -69,7 +69,9 @@ fn is_calibrating(tracker: Tracker) -> Bool { tracker.calibration() == :running 
 
 // It's read by the correction that the caller sees afterward, even if the sample changed that.
 pub fn reads_the_corrected_sample(edit tracker: Tracker, sample: Sample) {
-  claim if succeeds { identical(tracker.latest_acceleration(), some(corrected(tracker, sample))) }
+  claim if succeeds {
+    identical(tracker.latest_acceleration(), some(corrected(tracker, sample)))
+  }
 
   _ = tracker.add(sample)
 }
@@ -201,8 +203,8 @@ pub fn keeps_no_offer_once_flat(edit tracker: Tracker, inputs: [Input]) -> Bool 
       }
     }
 
-    acceleration = corrected(tracker, sample)
     update = tracker.add(sample) catch _ { continue }
+    acceleration = corrected(tracker, sample)
     gravity = tracker.gravity() else return false
     if is_gap(now, sample.at) { last_moved = none }
     now = sample.at
@@ -352,14 +354,20 @@ pub fn touches_hide_no_gesture(edit one: Tracker, edit other: Tracker, sample: S
 
   spec agreed = one.senses_like(other)
   is_same = gesture_at(edit one, sample) == gesture_at(edit other, sample)
+  prove if agreed { identical(one.sides_state(), other.sides_state()) }
+  prove if agreed { identical(one.correction(), other.correction()) }
+  prove if agreed { one.calibration() == other.calibration() }
   prove if agreed { identical(one.latest_state(), other.latest_state()) }
   prove if agreed { identical(one.clearance_state(), other.clearance_state()) }
   prove if agreed { identical(one.shake_state(), other.shake_state()) }
   prove if agreed { identical(one.flip_state(), other.flip_state()) }
+  prove if agreed {
+    identical(one.lift_state().stillness, other.lift_state().stillness)
+  }
+
+  prove if agreed { identical(one.lift_state().rest, other.lift_state().rest) }
+  prove if agreed { identical(one.lift_state().look, other.lift_state().look) }
   prove if agreed { identical(one.lift_state(), other.lift_state()) }
-  prove if agreed { identical(one.sides_state(), other.sides_state()) }
-  prove if agreed { one.calibration() == other.calibration() }
-  prove if agreed { identical(one.correction(), other.correction()) }
   is_same
 }
 

@@ -74,7 +74,7 @@ test "so does any order, with crooked poses, noise and a wrong correction in use
   expect rig.has_found(sensor_s, 0.005, 0.05) and rig.turns == [] and rig.gestures == []
 }
 
-test "the result can be read at the sixth side, and is in use from the next sample" {
+test "the result can be read at the sixth side, and is in use at once" {
   var rig = calibrating()
   rig.rest_on(six_sides[1..])
   rig.attitude = face_up
@@ -83,7 +83,8 @@ test "the result can be read at the sixth side, and is in use from the next samp
   rig.hold(20ms)
   expect rig.has_found(sensor_s, 0.001, 0.001)
   gravity = rig.tracker.gravity() else panic("it has had samples")
-  expect is_near(rig.tracker.movement(), vec3(0.3, -0.2, 10.602) - gravity, 0.001)
+  expect is_near(rig.tracker.movement(), vec3(0.0, 0.0, 9.807) - gravity, 0.001)
+  expect is_near(gravity, face_up.gravity(), 0.15)
 
   rig.tracker.set_neutral(gravity)
   if each(false, true) { rig.tracker.restart() }
