@@ -24,7 +24,7 @@ None.
 - "Being shaken" begins at the first movement of 8 m/s², before a shake is recognized, and lasts 0.35 s past the latest. Flips and lifts wait for that too.
 - So a hard run holds the screen still, and a shake that runs straight into one doesn't end until the run does.
 - Reversals less than 40 ms apart are a rattle, and ones more than 350 ms apart are separate moves. Neither is a shake. An oval or a circle has two reversals a lap, as a line does.
-- A reversal may seem early by less than the time between two samples, or late by up to 150 ms, so long as later ones make it up. A pause of over 350 ms between strokes always separates them.
+- A reversal may seem early by less than the time between two samples, or late by up to 150 ms, so long as others make it up. A pause of over 350 ms between strokes always separates them.
 - The strokes between a shake's first and its latest have to last 0.2 s by themselves, since those two may be footsteps.
 - A shake is only recognized at a stroke that has 70% of the strength of the hardest in the last 0.6 to 0.9 s, whatever came between. So one that begins with a much harder knock takes 0.9 s.
 - Touches have no timestamps, and count in the order of the calls. They hold the screen, but don't stop gestures.

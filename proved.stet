@@ -508,8 +508,8 @@ spec fn is_stroke_of(run: Run, stroke: Stroke, now: Duration) -> Bool {
 
 // A movement of 12 m/s² is the next stroke if it turns 120° or more from the way that the last one
 // went, within 350 ms of its end and 500 ms of its start, and isn't a rattle. A stroke goes
-// straight back along the last. If it ebbs, or is twice as hard another way, it goes by its hardest
-// movement.
+// straight back along the last. Once it has ebbed, 40 ms or more after it began, or has been twice
+// as hard another way, it goes by its hardest movement.
 fn next_stroke(previous: Stroke?, movement: Vector, at: Duration, elapsed: Duration) -> Stroke? {
   strength = movement.length()
   direction = movement.normalize_or_zero()
@@ -525,20 +525,22 @@ fn next_stroke(previous: Stroke?, movement: Vector, at: Duration, elapsed: Durat
   fresh: Stroke? = if strength >= 12.0 { first } else { none }
   var last = previous else return fresh
   if at - last.ended > 350ms or at - last.began > 500ms { return fresh }
-  if fresh is none or last.reach < last.hardest.length() / 2.0 {
+  if (fresh is none and at - last.began >= 40ms) or last.reach < last.hardest.length() / 2.0 {
     last.direction = last.hardest.normalize_or_zero()
   }
 
   if fresh is none { return last }
   if direction.dot(last.direction) <= -0.5 {
     back = Stroke { ..first, direction: -last.direction }
-    pace = last.pace.after(at - last.began, elapsed) else return back
+    pace = last.pace.after(at - last.began, elapsed)
+      else return if last.number == 1 or last.pace.early > 0s { back } else { first }
     last = Stroke { ..back, reach: 0.0, ended: last.ended, pace, number: min(last.number, 3) + 1 }
   }
 
+  if direction.dot(last.direction) >= 0.5 { last.ended = at }
   if not (direction.dot(last.direction) > 0.0) { return last }
   hardest = if strength > last.hardest.length() { movement } else { last.hardest }
-  Stroke { ..last, reach: max(last.reach, movement.dot(last.direction)), hardest, ended: at }
+  Stroke { ..last, reach: max(last.reach, movement.dot(last.direction)), hardest }
 }
 
 // Returns false if a shake is ever reported less than 600 ms after `knock`, at a movement with less

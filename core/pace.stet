@@ -1,10 +1,10 @@
 // Judges whether strokes come at the pace of a hand.
 //
 // The time from one stroke to the next is never measured exactly. So one that seems a little too
-// quick or too slow is let through, so long as those after it make up the difference.
+// quick or too slow is let through, so long as others make up the difference.
 
 // Reversals that come faster than this are a rattle, and slower ones are separate moves.
-const shortest_stroke = 40ms
+pub const shortest_stroke = 40ms
 pub const longest_stroke = 350ms
 
 // Gravity's estimate sways with a slow shake, so strokes one way can seem this much too long.
@@ -15,15 +15,15 @@ pub type Pace {
   pub readonly is_kept: Bool = true,
 
   // How far the strokes have got ahead of the quickest pace.
-  early: Duration = 0s,
+  pub readonly early: Duration = 0s,
 
   // How long before its first sample the last stroke that wasn't early may have begun.
   leeway: Duration,
 
-  // How far the latest stroke was behind the slowest pace.
-  late: Duration = 0s,
+  // The time between the latest stroke and the one before it.
+  last_interval: Duration = 0s,
 }
-  claim @early >= 0s and @late >= 0s
+  claim @early >= 0s
 
 // `elapsed` is the time between the stroke's first sample and the one before it.
 pub fn Pace.new(elapsed: Duration) -> Pace {
@@ -37,7 +37,8 @@ pub fn Pace.after(self, since_stroke: Duration, elapsed: Duration) -> Pace? {
   claim if result is some(pace) {
     (since_stroke >= 40ms or since_stroke + @leeway > 40ms)
       and pace.leeway <= max(@leeway, elapsed)
-      and (since_stroke <= 350ms or not pace.is_kept)
+      and pace.last_interval == since_stroke
+      and (@last_interval + since_stroke <= 700ms or not pace.is_kept)
   }
 
   early = max(@early + shortest_stroke - since_stroke, 0s)
@@ -45,11 +46,11 @@ pub fn Pace.after(self, since_stroke: Duration, elapsed: Duration) -> Pace? {
 
   // One early stroke is excused, since a quick shake's hardest sample may always fall in one.
   is_racing = early > 0s and @early > 0s
-  is_dragging = @late + since_stroke > longest_stroke
+  is_dragging = @last_interval + since_stroke > longest_stroke * 2
   Pace {
     is_kept: not is_racing and not is_dragging,
     early,
     leeway: if early > 0s { @leeway } else { Pace.new(elapsed).leeway },
-    late: max(since_stroke - longest_stroke, 0s),
+    last_interval: since_stroke,
   }
 }

@@ -1,7 +1,7 @@
 // Recognizes a shake: hard strokes, back and forth, at the pace of a hand.
 
 import ./gravity { Vector }
-import ./pace { Pace, longest_stroke, most_late }
+import ./pace { Pace, longest_stroke, most_late, shortest_stroke }
 import ./peak { Peak }
 
 // A stroke is a movement of at least this many m/s². It's above 1 g because a body can't come down
@@ -146,7 +146,9 @@ fn next_run(previous: Run?, movement: Vector, elapsed: Duration) -> Run? {
 
   // A stroke is taken to go straight back along the last, so that an oval has two a lap, as a line
   // does. If it ebbs, or goes much harder another way, it went the way of its hardest movement.
-  if not is_stroke or run.reach < run.hardest.length() / 2.0 {
+  // One that ebbs at once may only be the tail of the last, as in a figure of eight.
+  has_ebbed = not is_stroke and run.since_stroke >= shortest_stroke
+  if has_ebbed or run.reach < run.hardest.length() / 2.0 {
     run.direction = run.hardest.normalize_or_zero()
   }
 
@@ -154,20 +156,24 @@ fn next_run(previous: Run?, movement: Vector, elapsed: Duration) -> Run? {
 
   // A turn of 120° or more is a reversal, so shaking in circles counts too.
   if direction.dot(run.direction) <= -0.5 {
-    // A run may have begun partway round an oval, so the next one keeps to the same line.
-    run.pace = run.pace.after(run.since_stroke, elapsed)
-      else return Run { ..first, direction: -run.direction }
+    run.pace = run.pace.after(run.since_stroke, elapsed) else return run.retry(first)
     run.reverse(movement)
   }
 
-  // A step that comes at a slant isn't part of the stroke before it.
+  // A step that comes at a slant of over 60° doesn't carry on the stroke before it.
+  if direction.dot(run.direction) >= 0.5 { run.paused_for = 0s }
   if direction.dot(run.direction) > 0.0 {
-    run.paused_for = 0s
     run.reach = max(run.reach, movement.dot(run.direction))
     if strength > run.hardest.length() { run.hardest = movement }
   }
 
   run
+}
+
+// What follows a run that seems to be a rattle. If it was early from the start, it may only have
+// begun partway round an oval, so its line is kept. Otherwise that line was a poor one.
+fn Run.retry(self, first: Run) -> Run {
+  if @strokes == 1 or @pace.early > 0s { Run { ..first, direction: -@direction } } else { first }
 }
 
 fn Run.reverse(edit self, movement: Vector) {

@@ -2,7 +2,7 @@
 
 import math { tau }
 import vectors { vec3 }
-import ./rig { Attitude, Percent, Rate, Rig, between, upright }
+import ./rig { Attitude, Percent, Rate, Rig, between, upright, wave }
 
 // An upright device with a perfect sensor goes round an oval for 10 s, and then rests.
 fn shaken(rate: Rate, hertz: F64, across: F64, up: F64) -> Rig {
@@ -61,6 +61,37 @@ test "any even shake is reported once, given 3.3 samples a swing" (
   expect rig.gestures == [:shake]
 }
 
+test "so is a figure of eight, an arc or a lopsided line" (rate: Rate, oval: Oval, pace: Percent) {
+  hertz = each(1.7, between(1.7, 5.0, pace))
+  width = between(0.0, 1.0, oval.width)
+  (bend, lead) = each(
+    (vec3(0.0, width, 0.0), 0.0),
+    (vec3(0.0, 0.6 * width, 0.0), 0.25),
+    (vec3(0.4, 0.0, 0.0), width),
+  )
+  strength = between(25.0, 80.0, oval.force)
+  var rig = Rig(
+    Attitude { incline: between(0.0, 180.0, oval.incline), roll: between(0.0, 360.0, oval.roll) },
+    rate,
+  )
+  rig.push(3s, seconds => {
+    laps = hertz * seconds + between(0.0, 1.0, oval.phase)
+    (vec3(wave(1.0, laps), 0.0, 0.0) + bend * wave(1.0, 2.0 * laps + lead)) * strength
+  })
+
+  expect rig.gestures.count(gesture => gesture == :shake) == 1
+}
+
+test "so is a deep arc that begins across its length" {
+  var rig = Rig(Attitude { incline: 7.2, roll: 43.2 }, 275)
+  rig.push(3s, seconds => {
+    laps = 4.736 * seconds + 0.98
+    vec3(wave(1.0, laps), 0.588 * wave(1.0, 2.0 * laps + 0.25), 0.0) * 67.35
+  })
+
+  expect rig.gestures == [:shake]
+}
+
 test "so is a slow one whose first strokes seem uneven" {
   var rig = Rig(upright(0.0), 175)
   rig.go_round(Oval { force: 18, width: 68, incline: 18, roll: 0, phase: 3 }, 1.5, 3s)
@@ -81,6 +112,12 @@ test "no rattle of 14 Hz or more is a shake, given five samples a swing" (
 test "nor is one whose samples all fall to the side of the way that it began" {
   var rig = Rig(upright(0.0), 58)
   rig.go_round(Oval { force: 34, width: 26, incline: 0, roll: 0, phase: 75 }, 14.025, 3s)
+  expect rig.gestures == []
+}
+
+test "nor is a weak oval whose width is nearly a stroke" {
+  var rig = Rig(upright(0.0), 70)
+  rig.go_round(Oval { force: 0, width: 55, incline: 0, roll: 0, phase: 4 }, 14.0, 3s)
   expect rig.gestures == []
 }
 

@@ -149,6 +149,17 @@ test "one bump between two heavy steps isn't a shake" {
   expect rig.gestures == []
 }
 
+test "nor is a slanted one that the next two steps seem to carry on" {
+  var rig = Rig(upright(0.0), 120)
+  start = 0.6 + 0.9 / jog.steps_per_second
+  rig.play(2s, seconds => {
+    share = if start < seconds < start + 0.17 { wave(12.0, seconds - start) } else { 0.0 }
+    jog.acceleration(upright(0.0), seconds) + vec3(0.0, 11.18, -20.33) * share
+  })
+
+  expect rig.gestures == []
+}
+
 test "nor is any bump of up to 0.2 s, wherever in a stride it comes" (
   rate: Rate,
   force: Percent,
