@@ -6,18 +6,16 @@ None.
 ## Rules that must always hold
 1. My screen never turns while the device is nearly flat, being shaken or being touched, unless a new screen forbids its orientation.
 2. Unless I'm calibrating, my screen turns when I turn the device and hold it there, and wobbling around a boundary doesn't flip it back and forth.
-3. My screen is never in an orientation that it doesn't allow.
+3. My screen is never in an orientation that it doesn't allow, even when I unlock.
 4. When I've locked rotation, turning the device only gets me a suggestion.
 5. One continuous shake is reported once.
 6. A single bump within README.md's limits is never a shake.
-7. Ordinary walking isn't a shake, a flip, a lift or a turn.
+7. Ordinary walking isn't a shake, a flip or a lift, and within README.md's limits it isn't a turn.
 8. While I calibrate, nothing I do with the device turns the screen or counts as a gesture.
 9. A calibration that fails or is cancelled leaves my correction as it was.
-10. If I never calibrate or set a correction, every answer is as it was before there were corrections.
-11. When I unlock, I get the orientation that was on offer, without turning the device again. That's at once, unless rule 1 or 13 stands in the way, or I'm clearly holding it in another allowed orientation.
-12. Unlocking never gives me an orientation that the screen doesn't allow.
-13. Unlocking never turns my screen to an orientation that's over 112.5° from how I hold it, or that was offered before I laid the device flat.
-14. A correction and a neutral pose that I save together give me the same physical pose when I restore them.
+10. When I unlock, I get the orientation that was on offer, without turning the device again. That's at once, unless rule 1 or 11 stands in the way, or I'm clearly holding it in another allowed orientation.
+11. Unlocking never turns my screen to an orientation that's over 112.5° from how I hold it, or that was offered before I laid the device flat.
+12. A correction and a neutral pose that I save together give me the same physical pose when I restore them.
 
 ## Other rules
 - "Nearly flat" is within 20° of level, face up or down. It's also whenever a whole 1 g points within 20° of straight through the screen, which is what such a device reads when it's pushed level. It stays so through a dip in the road, for up to 0.5 s.
@@ -41,7 +39,7 @@ None.
 - Rotation is unlocked at once, and the suggestion goes. The screen turns at the first sample at which the device isn't flat, shaken or touched. After a gap or a `restart`, that's 0.35 s or more later.
 - It also waits through a calibration, and while the device is clearly held in another allowed orientation, or is twisted more than 112.5° from the one offered. That holds at the moment of unlocking too, and either gravity or the latest sample is enough to show it.
 - It's dropped if the device is laid flat or settles in another allowed orientation, a new screen forbids it, or rotation is locked again. That lock is in the orientation that's showing.
-- For that, "laid flat" is gravity and the sample within 20° of level, with no movement of 8 m/s² seen in the last 0.2 s. So a shake in the hand doesn't drop it, and a touch or a calibration doesn't save it.
+- For that, "laid flat" is gravity and the sample within 20° of level, with no movement of 8 m/s² seen in the last 0.2 s. So a device that's only flat while it's shaken keeps its waiting turn, and a touch or a calibration doesn't save it.
 
 ### The correction
 - A sample is corrected by subtracting each axis's offset and dividing by its gain. Gains run from 0.8 to 1.2, and offsets from -2 to 2 m/s². Everything goes by corrected samples, except refusing one and calibrating. Only `set_correction` and a calibration that succeeds change the correction.
