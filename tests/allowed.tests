@@ -64,3 +64,19 @@ test "a screen that has to turn prefers the lock, then the way it's held, then t
   rig.tracker.allow(choices[..count])
   expect rig.tracker.orientation() == choices[count - 1]
 }
+
+test "a screen that opens during a touch goes by the pose from before it" {
+  var rig = Rig.noiseless(Attitude { incline: 60.0, roll: 90.0 })
+  rig.tracker.allow([:portrait])
+  rig.tracker.set_touches(1)
+  rig.turn_to(Attitude { incline: 60.0, roll: -90.0 }, 500ms)
+  rig.hold(3s)
+  rig.tracker.allow([:landscape_right, :landscape_left])
+  expect rig.tracker.orientation() == :landscape_left
+  rig.hold(1s)
+  rig.tracker.set_touches(0)
+  rig.hold(300ms)
+  expect rig.tracker.orientation() == :landscape_left
+  rig.hold(20ms)
+  expect rig.tracker.orientation() == :landscape_right
+}

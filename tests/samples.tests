@@ -79,3 +79,16 @@ test "a million m/s² is in range" {
   var tracker = Tracker.new()
   expect tracker.add(Sample { at: 0s, acceleration: vec3(1e6, -1e6, 1e6) }) succeeds
 }
+
+test "one time that's far in the future gets later samples refused until a restart" {
+  acceleration = upright(0.0).gravity()
+  var tracker = Tracker.new()
+  for at in [0s, 1h] { expect tracker.add(Sample { at, acceleration }) succeeds }
+
+  for at in [20ms, 40ms] {
+    expect tracker.add(Sample { at, acceleration }) fails :out_of_order
+  }
+
+  tracker.restart()
+  expect tracker.add(Sample { at: 60ms, acceleration }) succeeds
+}

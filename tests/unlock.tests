@@ -1,6 +1,6 @@
 // Unlocking takes the suggestion.
 
-import motion { Correction, Orientation }
+import motion { Correction, Gesture, Orientation }
 import vectors { vec3 }
 import ./rig { Attitude, Percent, Rate, Rig, between, is_near, sensor_s, wave }
 
@@ -377,4 +377,59 @@ test "unlocking in the middle of a quick twist back doesn't turn there and back"
   rig.unlock()
   rig.hold(2s)
   expect rig.turns == []
+}
+
+test "after a restart, unlocking waits until a low device can't be in a dip in the road" {
+  var rig = locked_and_twisted([90.0])
+  rig.rest_on([Attitude { incline: 26.0, roll: 90.0 }])
+  rig.tracker.restart()
+  rig.hold(400ms)
+  rig.unlock()
+  rig.hold(100ms)
+  expect rig.turns == []
+  rig.hold(20ms)
+  expect rig.turns == [:landscape_left]
+}
+
+test "a waiting turn outlasts a restart, and comes once the device is seen to be calm" {
+  var rig = unlocked_by_a_finger()
+  rig.tracker.restart()
+  rig.tracker.set_touches(0)
+  rig.hold(360ms)
+  expect rig.turns == []
+  rig.hold(20ms)
+  expect rig.turns == [:landscape_left]
+}
+
+test "a waiting turn isn't made again if a new screen has already made it" {
+  var rig = locked_and_twisted([90.0])
+  rig.tracker.set_touches(1)
+  rig.unlock()
+  rig.twist([55.0])
+  rig.tracker.allow([:upside_down, :landscape_left])
+  expect rig.tracker.orientation() == :landscape_left
+  rig.hold(1s)
+  rig.tracker.set_touches(0)
+  rig.hold(2s)
+  expect rig.turns == [] and rig.tracker.orientation() == :landscape_left
+}
+
+test "a device that's only flat while it's shaken keeps its waiting turn" {
+  // Without the shaking, it lies still and is raised, which is a lift.
+  (strength, gesture, turns) = each((25.0, Gesture.shake, 1), (0.0, :lift, 0))
+  var rig = locked_and_twisted([90.0])
+  rig.tracker.set_touches(1)
+  rig.unlock()
+  rig.twist([55.0])
+
+  // It's lowered for a second, face up for a second, and raised for a second.
+  rig.play(3s, seconds => {
+    incline = 60.0 * max(0.0, (seconds - 1.5).abs() - 0.5)
+    Attitude { incline, roll: 55.0 }.gravity() + vec3(0.0, strength * wave(4.0, seconds), 0.0)
+  })
+
+  expect rig.turns == []
+  rig.tracker.set_touches(0)
+  rig.hold(2s)
+  expect rig.gestures == [gesture] and rig.turns == List.filled(turns, :landscape_left)
 }
