@@ -4,7 +4,7 @@
 
 import vectors { vec3 }
 import ./core/pace { Pace }
-import ./core/shake { Run }
+import ./core/run { Run }
 import ./core/steady { Steady }
 import ./core/stillness { Stillness }
 import ./motion { Correction, Gesture, Orientation, Sample, Tracker, Vector }
@@ -415,7 +415,7 @@ pub fn ignores_a_bump(inputs: [Input]) -> Bool {
         and not tracker.is_shaking()
         and hits.first <= hits.last <= now
         and run.duration <= now - hits.first
-        and now - hits.last <= run.paused_for <= 350ms
+        and now - hits.last <= run.latest.paused_for <= 350ms
     }
 
     invariant if burst is some(hits) {
@@ -495,15 +495,15 @@ data Stroke {
 }
 
 spec fn is_stroke_of(run: Run, stroke: Stroke, now: Duration) -> Bool {
-  identical(run.direction, stroke.direction)
-    and identical(run.reach, stroke.reach)
-    and identical(run.hardest, stroke.hardest)
+  identical(run.latest.direction, stroke.direction)
+    and identical(run.latest.reach, stroke.reach)
+    and identical(run.latest.hardest, stroke.hardest)
     and identical(run.pace, stroke.pace)
     and run.strokes == stroke.number
-    and run.since_stroke == now - stroke.began
-    and run.paused_for == now - stroke.ended
-    and 0s <= run.since_stroke <= 500ms
-    and 0s <= run.paused_for <= 350ms
+    and run.latest.age == now - stroke.began
+    and run.latest.paused_for == now - stroke.ended
+    and 0s <= run.latest.age <= 500ms
+    and 0s <= run.latest.paused_for <= 350ms
 }
 
 // A movement of 12 m/s² is the next stroke if it turns 120° or more from the way that the last one
@@ -533,7 +533,7 @@ fn next_stroke(previous: Stroke?, movement: Vector, at: Duration, elapsed: Durat
   if direction.dot(last.direction) <= -0.5 {
     back = Stroke { ..first, direction: -last.direction }
     pace = last.pace.after(at - last.began, elapsed)
-      else return if last.number == 1 or last.pace.early > 0s { back } else { first }
+      else return if last.number == 1 or last.pace.was_early() { back } else { first }
     last = Stroke { ..back, reach: 0.0, ended: last.ended, pace, number: min(last.number, 3) + 1 }
   }
 

@@ -1,12 +1,10 @@
 // Recognizes a shake: hard strokes, back and forth, at the pace of a hand.
 
 import ./gravity { Vector }
-import ./pace { Pace, longest_stroke, most_late, shortest_stroke }
+import ./pace { longest_stroke }
 import ./peak { Peak }
-
-// A stroke is a movement of at least this many m/s². It's above 1 g because a body can't come down
-// faster than it falls, so however hard its steps land, they all make strokes the same way.
-const stroke_strength = 12.0
+import ./run { Run, next_run }
+import ./stroke { stroke_strength }
 
 // A weaker movement than a stroke keeps a shake going, so that one that flags isn't taken for two.
 const stir_strength = 8.0
@@ -19,14 +17,6 @@ const most_calm_per_sample = 200ms
 
 // Even a slow shake isn't calm for this long between two strokes.
 const longest_lull = 200ms
-
-// A bump has a hit, a rebound and perhaps some ringing, and is over sooner than this.
-const strokes_needed = 4
-const time_needed = 400ms
-
-// A heavy step is a stroke too, so one on each side of a bump would make it seem to last. The
-// strokes between the first and the latest have to last this long by themselves.
-const middle_time_needed = 200ms
 
 // Something springy rings for longer, but dies away. So a stroke only completes a shake if it has
 // this share of the strength of every recent movement.
@@ -45,29 +35,6 @@ pub type Shake {
   pub readonly peak: Peak = Peak.new(0.0),
 }
   claim if @is_shaking { @run is none }
-
-// Strokes that may become a shake.
-pub data Run {
-  // The way that the latest stroke goes, as a unit vector, the most that it has moved that way, and
-  // its hardest movement.
-  direction: Vector,
-  reach: F64,
-  hardest: Vector,
-
-  pace: Pace,
-  strokes: StrokeCount = 1,
-  duration: Duration = 0s,
-
-  // Times since the latest stroke's first sample, and since its last.
-  since_stroke: Duration = 0s,
-  paused_for: Duration = 0s,
-
-  // Times since the run began. Its middle is every stroke but the first and the latest.
-  middle_began: Duration = 0s,
-  middle_ended: Duration = 0s,
-}
-
-pub type StrokeCount = Int where 1 <= it <= strokes_needed
 
 pub fn Shake.new() -> Shake { Shake {} }
 
@@ -127,68 +94,4 @@ pub fn Shake.interrupt(edit self) {
   claim @is_shaking == old @is_shaking
 
   self = Shake { is_shaking: @is_shaking }
-}
-
-fn next_run(previous: Run?, movement: Vector, elapsed: Duration) -> Run? {
-  strength = movement.length()
-  is_stroke = strength >= stroke_strength
-  direction = movement.normalize_or_zero()
-  first = Run { direction, reach: strength, hardest: movement, pace: Pace.new(elapsed) }
-  fresh: Run? = if is_stroke { first } else { none }
-
-  var run = previous else return fresh
-  run.duration += elapsed
-  run.since_stroke += elapsed
-  run.paused_for += elapsed
-  if run.paused_for > longest_stroke or run.since_stroke > longest_stroke + most_late {
-    return fresh
-  }
-
-  // A stroke is taken to go straight back along the last, so that an oval has two a lap, as a line
-  // does. If it ebbs, or goes much harder another way, it went the way of its hardest movement.
-  // One that ebbs at once may only be the tail of the last, as in a figure of eight.
-  has_ebbed = not is_stroke and run.since_stroke >= shortest_stroke
-  if has_ebbed or run.reach < run.hardest.length() / 2.0 {
-    run.direction = run.hardest.normalize_or_zero()
-  }
-
-  if not is_stroke { return run }
-
-  // A turn of 120° or more is a reversal, so shaking in circles counts too.
-  if direction.dot(run.direction) <= -0.5 {
-    run.pace = run.pace.after(run.since_stroke, elapsed) else return run.retry(first)
-    run.reverse(movement)
-  }
-
-  // A step that comes at a slant of over 60° doesn't carry on the stroke before it.
-  if direction.dot(run.direction) >= 0.5 { run.paused_for = 0s }
-  if direction.dot(run.direction) > 0.0 {
-    run.reach = max(run.reach, movement.dot(run.direction))
-    if strength > run.hardest.length() { run.hardest = movement }
-  }
-
-  run
-}
-
-// What follows a run that seems to be a rattle. If it was early from the start, it may only have
-// begun partway round an oval, so its line is kept. Otherwise that line was a poor one.
-fn Run.retry(self, first: Run) -> Run {
-  if @strokes == 1 or @pace.early > 0s { Run { ..first, direction: -@direction } } else { first }
-}
-
-fn Run.reverse(edit self, movement: Vector) {
-  if @strokes == 1 { @middle_began = @duration } else { @middle_ended = @duration - @paused_for }
-  @direction = -@direction
-  @reach = 0.0
-  @hardest = movement
-  @strokes = min(@strokes + 1, strokes_needed)
-  @since_stroke = 0s
-}
-
-fn Run.is_completed_by(self, movement: Vector) -> Bool {
-  @strokes == strokes_needed
-    and @pace.is_kept
-    and @duration >= time_needed
-    and @middle_ended - @middle_began >= middle_time_needed
-    and movement.length() >= stroke_strength
 }
