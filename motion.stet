@@ -242,7 +242,7 @@ fn Tracker.recognize(edit self, reading: Reading, is_off_level: Bool) -> Gesture
 fn Tracker.rotate(edit self, reading: Reading, is_off_level: Bool) {
   if is_flat(reading.gravity) {
     @screen.forget_pose()
-    if is_flat(reading.acceleration) and not @shake.is_mid_stroke() { @screen.drop_owed_turn() }
+    if is_flat(reading.acceleration) and not @shake.has_just_stirred() { @screen.drop_owed_turn() }
   }
 
   if @touches > 0 { return }

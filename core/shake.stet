@@ -1,12 +1,12 @@
 // Recognizes a shake: hard strokes, back and forth, at the pace of a hand.
 
 import ./gravity { Vector }
-import ./pace { longest_stroke }
 import ./peak { Peak }
 import ./run { Run, next_run }
 import ./stroke { stroke_strength }
 
-// A weaker movement than a stroke keeps a shake going, so that one that flags isn't taken for two.
+// A stir is a movement of at least this many m/s². It's weaker than a stroke, and keeps a shake
+// going, so that one that flags isn't taken for two.
 const stir_strength = 8.0
 
 // A shake is over once nothing has stirred for this long.
@@ -15,7 +15,11 @@ const end_time = 500ms
 // The sample that follows some lost ones may fall between two strokes, and mustn't end the shake.
 const most_calm_per_sample = 200ms
 
-// Even a slow shake isn't calm for this long between two strokes.
+// Turns, flips and lifts are held back for this long after a stir. It has to cover the pause
+// between a slow shake's first strokes, before that's recognized.
+const hold_time = 350ms
+
+// Even a slow shake isn't calm for this long between two stirs.
 const longest_lull = 200ms
 
 // Something springy rings for longer, but dies away. So a stroke only completes a shake if it has
@@ -82,12 +86,14 @@ fn Shake.measure(edit self, strength: F64, elapsed: Duration) {
   }
 }
 
-// Whether the device is being shaken, or may be between the first strokes of a shake.
-pub fn Shake.is_agitated(self) -> Bool { @is_shaking or @calm_for < longest_stroke }
+// Whether the device may be being shaken, which holds back turns, flips and lifts. Waiting costs
+// little, so this errs toward yes: it's true after the first sample or a gap, until calm is seen.
+pub fn Shake.is_agitated(self) -> Bool { @is_shaking or @calm_for < hold_time }
 
-// Whether a stroke may be making the device seem to lie flat. Unlike `is_agitated`, it goes only by
-// what's been seen, and is soon over, so that a short rest after a hard landing still counts.
-pub fn Shake.is_mid_stroke(self) -> Bool { @has_stirred and @calm_for < longest_lull }
+// Whether a stir was seen a moment ago, and may be why the device seems to lie flat. That saves a
+// waiting turn, which would be stale if it really were flat, so this errs toward no. Unlike
+// `is_agitated`, it's false after a gap, and is over in time for a short rest after a hard landing.
+pub fn Shake.has_just_stirred(self) -> Bool { @has_stirred and @calm_for < longest_lull }
 
 // For a gap in the samples. Nobody saw the device calm down, so a shake carries on across it.
 pub fn Shake.interrupt(edit self) {
