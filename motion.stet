@@ -8,7 +8,7 @@ pub module
 must not panic
 
 import vectors { vec3 }
-import ./core/clearance { Clearance, seems_flat }
+import ./core/clearance { Clearance }
 import ./core/correction { convert, is_within_limits }
 import ./core/fit { fit }
 import ./core/flip { Flip }
@@ -101,7 +101,6 @@ pub type Tracker {
   sides: Sides = Sides.new(),
   latest: Latest? = none,
   clearance: Clearance = Clearance.new(),
-  was_off_level: Bool = false,  // At the latest sample. It outlasts a change of correction.
   settling: Settling = Settling.new(),
   shake: Shake = Shake.new(),
   flip: Flip = Flip.new(),
@@ -203,7 +202,6 @@ pub fn Tracker.add(edit self, sample: Sample) -> Update fails BadSample {
   outcome = if @is_calibrating() { @calibrate(sample) } else { none }
   reading = @read(sample)
   is_off_level = @clearance.follow(reading)
-  @was_off_level = is_off_level or (@was_off_level and not seems_flat(reading))
   gesture = @recognize(reading, is_off_level)
   @rotate(reading, is_off_level)
   if outcome is some(ending) { @end_calibration(ending) }
@@ -240,14 +238,12 @@ fn Tracker.recognize(edit self, reading: Reading, is_off_level: Bool) -> Gesture
 }
 
 fn Tracker.rotate(edit self, reading: Reading, is_off_level: Bool) {
-  if is_flat(reading.gravity) {
-    @screen.forget_pose()
-    if is_flat(reading.acceleration) and not @shake.has_just_stirred() { @screen.drop_owed_turn() }
-  }
+  if is_flat(reading.gravity) { @screen.forget_pose() }
+  if @is_laid_flat(reading) { @screen.drop_owed_turn() }
 
-  if @touches > 0 { return }
-  settled = @settling.follow(reading)
-  if not is_off_level or @shake.is_agitated() { return }
+  // Time under a finger doesn't count toward settling.
+  settled = if @touches > 0 { none } else { @settling.follow(reading) }
+  if not @is_free_to_turn(is_off_level) { return }
 
   // `allow` needs to know how the device is held, even during a calibration.
   if @is_calibrating() {
@@ -256,6 +252,16 @@ fn Tracker.rotate(edit self, reading: Reading, is_off_level: Bool) {
     @screen.follow(settled)
     @screen.catch_up(reading)
   }
+}
+
+// A sample or unlocking may only turn the screen if the device isn't flat, shaken or touched.
+fn Tracker.is_free_to_turn(self, is_off_level: Bool) -> Bool {
+  is_off_level and not @shake.is_agitated() and @touches == 0
+}
+
+// Whether the device has really been put down. A shake can throw gravity and a sample flat too.
+fn Tracker.is_laid_flat(self, reading: Reading) -> Bool {
+  is_flat(reading.gravity) and is_flat(reading.acceleration) and not @shake.has_just_stirred()
 }
 
 // Returns how the calibration ends, if this sample completes it.
@@ -319,9 +325,10 @@ pub fn Tracker.unlock(edit self) {
   spec before = (old self).orientation()
   claim @locked_to() is none and @suggestion() is none
   claim if (old self).locked_to() is none { identical(self, old self) }
+  spec was_free = (old self).is_free_to_turn((old self).is_still_off_level())
   claim match (old self).suggestion() {
     none => @orientation() == before and @owed_turn() == (old self).owed_turn()
-    some(offer) => if (old self).is_free_to_turn() and (old self).is_suited_by(offer) {
+    some(offer) => if was_free and (old self).is_suited_by(offer) {
       @orientation() == offer and @owed_turn() is none
     } else {
       @orientation() == before and @owed_turn() == offer
@@ -333,16 +340,13 @@ pub fn Tracker.unlock(edit self) {
 
   offer = @suggestion()
   @screen.unlock(offer)
-  if offer is not none and @is_free_to_turn() and @latest is some(latest) {
+  if offer is not none and @is_free_to_turn(@is_still_off_level()) and @latest is some(latest) {
     @screen.catch_up(latest.reading)
   }
 }
 
-// Whether the device isn't flat, shaken or touched, for a turn between samples. The correction may
-// have changed since the latest, so its reading is judged again.
-fn Tracker.is_free_to_turn(self) -> Bool {
-  latest = @latest else return false
-  @touches == 0 and not @shake.is_agitated() and @was_off_level and not seems_flat(latest.reading)
+fn Tracker.is_still_off_level(self) -> Bool {
+  @latest is some(latest) and @clearance.is_still_off_level(latest.reading)
 }
 
 // Locks rotation in the suggested orientation, or returns false if there's no suggestion. The
@@ -392,9 +396,10 @@ fn Tracker.switch_to(edit self, new: Correction) {
   }
 }
 
-// Forgets a turn, a flip or a lift that's under way.
+// Forgets a turn, a flip or a lift that's under way. The samples carry on, so gravity, a shake and
+// what's known of the device being off the level are all kept.
 fn Tracker.forget_progress(edit self) {
-  @clearance = Clearance.new()
+  @clearance.forget_progress()
   @settling = Settling.new()
   @flip.forget()
   @lift = Lift.new()
@@ -425,14 +430,16 @@ pub fn Tracker.cancel_calibration(edit self) {
 pub fn Tracker.restart(edit self) {
   claim @is_shaking() == (old self).is_shaking()
 
+  @forget_progress()
+
+  // The device may have moved unseen, so this also forgets what rests on unbroken samples.
   @latest = none
-  @was_off_level = false
-  @sides.interrupt()
   @clearance = Clearance.new()
-  @settling = Settling.new()
   @shake.interrupt()
+  @sides.interrupt()
+
+  // Gravity starts afresh, so it holds no old view of the screen, and a flip needs no fresh look.
   @flip = Flip.new()
-  @lift = Lift.new()
 }
 
 pub fn Tracker.orientation(self) -> Orientation {

@@ -21,9 +21,10 @@ pub fn is_flat(acceleration: Vector) -> Bool {
   along_screen_squared(acceleration) <= tan_20_squared * squared(acceleration.z)
 }
 
-// A flat device that's slid along a table or braked in a car seems to tilt, but it still reads a
-// whole 1 g toward the sky, which is somewhere within 20° of straight through its screen.
-pub fn suggests_flat(acceleration: Vector) -> Bool {
+// Whether it's flat, or may be flat and pushed level. A flat device that's slid along a table or
+// braked in a car seems to tilt, but it still reads a whole 1 g toward the sky, which is somewhere
+// within 20° of straight through its screen.
+pub fn is_flat_or_pushed(acceleration: Vector) -> Bool {
   is_flat(acceleration) or most_toward_sky(acceleration) >= standard_gravity
 }
 
