@@ -53,7 +53,7 @@ None.
 - A gap or a `restart` begins the second again, and keeps the sides. Starting again discards them. Touches and refused samples make no difference.
 - At the sixth side, the new correction is the one that makes all six readings 1 g strong. If that's outside the limits, the calibration fails.
 - Setting a valid correction cancels a calibration, even if it's the one in use. Cancelling when none is running does nothing. How the last one ended can be read until the next starts.
-- There's no suggestion while it runs, and a locked screen that owes a turn waits until it's over.
+- There's no suggestion while it runs, and a locked screen doesn't go back to the user's choice until it's over.
 - Nothing done during it counts toward a later turn or gesture. A shake that goes on past its end is reported if it has enough strokes left, unless it was reported before the start.
 - After it ends, or the correction changes, a flip needs a fresh look at the screen: a sample that's in view, and within 15° of gravity.
 

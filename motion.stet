@@ -111,7 +111,7 @@ pub type Tracker {
   // Only these calls turn the screen, or change what the caller has said.
   claim every pub method except [add, allow, unlock] { @orientation() == (old self).orientation() }
   claim every pub method except [add, allow, lock, unlock] {
-    @owed_turn() == (old self).owed_turn()
+    @waiting_turn() == (old self).waiting_turn()
   }
   claim every pub method except [set_touches] { @touches == old @touches }
   claim every pub method except [allow] { @allowed() == (old self).allowed() }
@@ -172,8 +172,8 @@ pub fn Tracker.add(edit self, sample: Sample) -> Update fails BadSample {
     @is_suited_by(@orientation())
   }
 
-  claim @owed_turn() is none
-    or (@owed_turn() == (old self).owed_turn() and @orientation() == (old self).orientation())
+  claim @waiting_turn() is none
+    or (@waiting_turn() == (old self).waiting_turn() and @orientation() == (old self).orientation())
 
   claim if succeeds {
     (result.gesture == :shake) == (@is_shaking() and not (old self).is_shaking())
@@ -239,7 +239,7 @@ fn Tracker.recognize(edit self, reading: Reading, is_off_level: Bool) -> Gesture
 
 fn Tracker.rotate(edit self, reading: Reading, is_off_level: Bool) {
   if is_flat(reading.gravity) { @screen.forget_pose() }
-  if @is_laid_flat(reading) { @screen.drop_owed_turn() }
+  if @is_laid_flat(reading) { @screen.drop_waiting_turn() }
 
   // Time under a finger doesn't count toward settling.
   settled = if @touches > 0 { none } else { @settling.follow(reading) }
@@ -250,7 +250,7 @@ fn Tracker.rotate(edit self, reading: Reading, is_off_level: Bool) {
     @screen.note_pose(settled)
   } else {
     @screen.follow(settled)
-    @screen.catch_up(reading)
+    @screen.make_waiting_turn(reading)
   }
 }
 
@@ -296,8 +296,13 @@ pub fn Tracker.allow(edit self, orientations: [Orientation]) fails NothingAllowe
   claim fails == orientations.is_empty()
   claim if fails { identical(self, old self) } else { @allowed() == orientations }
   claim if orientations.has((old self).orientation()) { @orientation() == (old self).orientation() }
-  claim @owed_turn()
-    == if (old self).owed_turn() is some(owed) and @allowed().has(owed) { some(owed) } else { none }
+  claim @waiting_turn()
+    == if (old self).waiting_turn() is some(target) and @allowed().has(target) {
+      some(target)
+    } else {
+      none
+    }
+
   claim if succeeds and not orientations.has((old self).orientation()) {
     if old @locked_to() is some(choice) and orientations.has(choice) {
       @orientation() == choice
@@ -313,7 +318,7 @@ pub fn Tracker.allow(edit self, orientations: [Orientation]) fails NothingAllowe
 
 // Locks rotation in the current orientation. Turning the device then only makes a suggestion.
 pub fn Tracker.lock(edit self) {
-  claim @locked_to() == some((old self).locked_to() else @orientation()) and @owed_turn() is none
+  claim @locked_to() == some((old self).locked_to() else @orientation()) and @waiting_turn() is none
 
   @screen.lock()
 }
@@ -327,11 +332,11 @@ pub fn Tracker.unlock(edit self) {
   claim if (old self).locked_to() is none { identical(self, old self) }
   spec was_free = (old self).is_free_to_turn((old self).is_still_off_level())
   claim match (old self).suggestion() {
-    none => @orientation() == before and @owed_turn() == (old self).owed_turn()
+    none => @orientation() == before and @waiting_turn() == (old self).waiting_turn()
     some(offer) => if was_free and (old self).is_suited_by(offer) {
-      @orientation() == offer and @owed_turn() is none
+      @orientation() == offer and @waiting_turn() is none
     } else {
-      @orientation() == before and @owed_turn() == offer
+      @orientation() == before and @waiting_turn() == offer
     }
   }
 
@@ -341,7 +346,7 @@ pub fn Tracker.unlock(edit self) {
   offer = @suggestion()
   @screen.unlock(offer)
   if offer is not none and @is_free_to_turn(@is_still_off_level()) and @latest is some(latest) {
-    @screen.catch_up(latest.reading)
+    @screen.make_waiting_turn(latest.reading)
   }
 }
 
@@ -502,7 +507,7 @@ fn is_in_range(acceleration: Vector) -> Bool {
 }
 
 // For the proofs in proved.stet.
-internal fn Tracker.owed_turn(self) -> Orientation? { @screen.owed }
+internal fn Tracker.waiting_turn(self) -> Orientation? { @screen.waiting_turn }
 internal spec fn Tracker.latest_time(self) -> Duration? { @latest?.at }
 internal spec fn Tracker.latest_acceleration(self) -> Vector? { @latest?.reading.acceleration }
 internal spec fn Tracker.is_touched(self) -> Bool { @touches > 0 }

@@ -116,12 +116,12 @@ pub fn stays_put_when_moved_hard(edit tracker: Tracker, sample: Sample) -> Bool 
 
 // A sample within 22.5° of a boundary is outside every orientation, so a wobble there does nothing.
 // That angle is in the screen's plane, so it only limits a wobble because the sample is raised too.
-// The exception is a turn that unlocking owes, which is only made once.
+// The exception is a turn that unlocking left waiting, which is only made once.
 pub fn only_turns_well_past_a_boundary(edit tracker: Tracker, sample: Sample) -> Bool {
   spec acceleration = corrected(old tracker, sample)
   claim if result and tracker.locked_to() is none {
     (is_held_in(tracker.orientation(), acceleration) and is_raised(acceleration))
-      or (tracker.orientation() == (old tracker).owed_turn() and tracker.owed_turn() is none)
+      or (tracker.orientation() == (old tracker).waiting_turn() and tracker.waiting_turn() is none)
   }
 
   turns(edit tracker, sample)
@@ -151,7 +151,7 @@ pub fn unlocking_suits_the_grip(edit tracker: Tracker) -> Bool {
   tracker.orientation() != before
 }
 
-// This has no exception for a turn that unlocking owes.
+// This has no exception for a waiting turn.
 pub fn a_turn_suits_the_grip(edit tracker: Tracker, sample: Sample) -> Bool {
   claim if result and tracker.locked_to() is none { suits_the_grip(tracker) }
 
@@ -211,7 +211,7 @@ pub fn keeps_no_offer_once_flat(edit tracker: Tracker, inputs: [Input]) -> Bool 
     if is_moving(tracker, 8.0) { last_moved = sample.at }
     is_calm = not (last_moved is some(moved) and sample.at - moved < 200ms)
     if is_calm and is_nearly_flat(gravity) and is_nearly_flat(acceleration) {
-      if update.suggestion is not none or tracker.owed_turn() is not none { return false }
+      if update.suggestion is not none or tracker.waiting_turn() is not none { return false }
     }
   }
 
@@ -232,12 +232,12 @@ pub fn unlocking_takes_a_new_suggestion(edit tracker: Tracker, sample: Sample) -
     or update.suggestion == tracker.orientation()
 }
 
-// A sample only ends a turn that's owed by making it, if the device is held in another orientation,
+// A sample only ends a waiting turn by making it, if the device is held in another orientation,
 // which the screen then has, or if it's flat and not moving hard.
-pub fn never_loses_an_owed_turn(edit tracker: Tracker, sample: Sample) {
-  claim if (old tracker).owed_turn() is some(owed) {
-    tracker.owed_turn() == owed
-      or tracker.orientation() == owed
+pub fn never_loses_a_waiting_turn(edit tracker: Tracker, sample: Sample) {
+  claim if (old tracker).waiting_turn() is some(target) {
+    tracker.waiting_turn() == target
+      or tracker.orientation() == target
       or is_held_in(tracker.orientation(), corrected(old tracker, sample))
       or (tracker.gravity() is some(gravity)
         and tracker.latest_acceleration() is some(acceleration)
@@ -286,8 +286,7 @@ pub fn waits_between_strokes(edit tracker: Tracker, inputs: [Input]) -> Bool {
 }
 
 // Returns false if an unlocked screen ever turns to `target` before gravity has been there, raised,
-// for 300 ms with no touch, gap, calibration or change of correction, unless unlocking owes that
-// turn.
+// for 300 ms with no touch, gap, calibration or change of correction, unless that turn was waiting.
 pub fn waits_for_a_pose_to_settle(
   edit tracker: Tracker,
   target: Orientation,
@@ -316,14 +315,14 @@ pub fn waits_for_a_pose_to_settle(
       :sample(sample) => {
         was_calibrating = is_calibrating(tracker)
         before = tracker.orientation()
-        was_owed = tracker.owed_turn() == target
+        was_waiting = tracker.waiting_turn() == target
         update = tracker.add(sample) catch _ { continue }
         gravity = tracker.gravity() else return false
         if is_gap(now, sample.at) { held_since = none }
         now = sample.at
         is_held = is_raised(gravity) and is_held_in(target, gravity) and not is_touched
         held_since = if is_held and not was_calibrating { held_since else sample.at } else { none }
-        if update.orientation == target and before != target and not was_owed {
+        if update.orientation == target and before != target and not was_waiting {
           held = held_since else return false
           if sample.at - held < 300ms { return false }
         }

@@ -16,10 +16,10 @@ pub type Screen {
   pub readonly locked_to: Orientation? = none,
 
   // A suggestion that unlocking took, until the screen turns to it or the device is laid flat.
-  pub readonly owed: Orientation? = none,
+  pub readonly waiting_turn: Orientation? = none,
 }
   claim @allowed.has(@orientation)
-  claim if @owed is some(owed) { @allowed.has(owed) and @locked_to is none }
+  claim if @waiting_turn is some(target) { @allowed.has(target) and @locked_to is none }
 
 pub data NothingAllowed {}
 
@@ -45,9 +45,9 @@ pub fn Screen.follow(edit self, settled: Orientation?) {
   if among(@allowed, @locked_to else settled) is some(target) { @turn_to(target) }
 }
 
-// Makes the turn that unlocking owes, if it suits how the device is held.
-pub fn Screen.catch_up(edit self, reading: Reading) {
-  if @owed is some(owed) and @suits(owed, reading) { @turn_to(owed) }
+// Makes the waiting turn, if it suits how the device is held.
+pub fn Screen.make_waiting_turn(edit self, reading: Reading) {
+  if @waiting_turn is some(target) and @suits(target, reading) { @turn_to(target) }
 }
 
 // Gravity lags, so the sample has to agree.
@@ -62,13 +62,13 @@ fn Screen.suits_one(self, target: Orientation, acceleration: Vector) -> Bool {
   pose == target or (among(@allowed, pose) is none and not is_twisted_from(target, acceleration))
 }
 
-pub fn Screen.drop_owed_turn(edit self) { @owed = none }
+pub fn Screen.drop_waiting_turn(edit self) { @waiting_turn = none }
 
 fn Screen.turn_to(edit self, target: Orientation) {
   proved require @allowed.has(target)
 
   @orientation = target
-  @owed = none
+  @waiting_turn = none
 }
 
 // Notes how the device is held, without turning.
@@ -83,18 +83,18 @@ pub fn Screen.allow(edit self, orientations: [Orientation]) fails NothingAllowed
     else among(orientations, @held)
     else first
   @allowed = copy orientations
-  @owed = among(orientations, @owed)
+  @waiting_turn = among(orientations, @waiting_turn)
 }
 
 pub fn Screen.lock(edit self) {
   @locked_to = @locked_to else @orientation
-  @owed = none
+  @waiting_turn = none
 }
 
-// Owes a turn to `offer`, if there is one.
+// Leaves a turn to `offer` waiting, if there is one.
 pub fn Screen.unlock(edit self, offer: Orientation?) {
   @locked_to = none
-  @owed = among(@allowed, offer) else @owed
+  @waiting_turn = among(@allowed, offer) else @waiting_turn
 }
 
 pub fn Screen.suggestion(self) -> Orientation? {

@@ -76,7 +76,7 @@ test "a level device stays put when a braking car drops into a pothole" {
 
 test "a locked screen doesn't go back to the user's choice while it lies in a braking car" {
   var rig = Rig(face_up)
-  rig.owe_a_turn()
+  rig.force_off_locked_choice()
   rig.push(3s, seconds => level_push(0.0, 0, 0.37) + vec3(0.0, 0.0, 1.5 * wave(1.5, seconds)))
   expect rig.turns == []
 }
@@ -91,7 +91,7 @@ test "nor does any screen at up to 17° and 0.7 g, however the car bounces from 
   incline = each(0.0, 12.0, 17.0, 163.0)
   hertz = each(1.0, 1.5, 3.0, 11.0)
   var rig = Rig(Attitude { incline, roll: 90.0 }, rate)
-  if is_locked { rig.owe_a_turn() }
+  if is_locked { rig.force_off_locked_choice() }
   sky = rig.attitude.gravity() / 9.81
   push = level_push(incline, heading, between(0.1, 0.7, force))
   lead = between(0.0, 1.0 / hertz, phase)

@@ -147,8 +147,9 @@ pub fn Rig.unlock(edit self) {
   if @tracker.orientation() != before { @turns.push(@tracker.orientation()) }
 }
 
-// Locks the screen, and leaves it waiting to go back to the user's choice from another orientation.
-pub fn Rig.owe_a_turn(edit self) {
+// Locks the screen, and opens and closes one that forbids the user's choice. It will go back to
+// that choice as soon as it's free to turn.
+pub fn Rig.force_off_locked_choice(edit self) {
   @tracker.lock()
   @tracker.allow([if @tracker.orientation() == :portrait { :landscape_left } else { :portrait }])
   @tracker.allow(Orientation.all)

@@ -83,14 +83,14 @@ test "nor is any gait that swings it by up to 25°, from any pose" (
   expect rig.gestures == [] and rig.turns.size <= 1
 }
 
-test "a locked screen that owes a turn waits while it's carried nearly flat" (
+test "a locked screen doesn't go back to the user's choice while it's carried nearly flat" (
   rate: Rate,
   tip: Percent,
 ) {
   gait = each(stroll, walk, hurry)
   incline = between(0.0, 20.0 - gait.swing, tip)
   var rig = Rig(Attitude { incline: each(incline, 180.0 - incline) }, rate)
-  rig.owe_a_turn()
+  rig.force_off_locked_choice()
   rig.walk(gait, 5s)
   expect rig.turns == []
 }

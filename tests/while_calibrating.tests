@@ -61,9 +61,9 @@ test "tilt, the lock and the allowed orientations work as usual" {
   expect rig.tracker.locked_to() is none and rig.tracker.calibration() == :running
 }
 
-test "a locked screen that owes a turn waits until it's over" {
+test "a locked screen doesn't go back to the user's choice until a calibration is over" {
   var rig = Rig(upright(0.0))
-  rig.owe_a_turn()
+  rig.force_off_locked_choice()
   rig.tracker.start_calibration()
   rig.hold(2s)
   expect rig.turns == []
@@ -152,7 +152,7 @@ test "a shake that was reported before it is only reported again if it ended" {
 
 test "a knock at its very end still holds the screen" {
   var rig = Rig(upright(90.0))
-  rig.owe_a_turn()
+  rig.force_off_locked_choice()
   rig.tracker.start_calibration()
   rig.push(20ms, _ => vec3(15.0, 0.0, 0.0))
   rig.stop()
