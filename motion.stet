@@ -20,7 +20,7 @@ import ./core/screen { Screen }
 import ./core/settling { Settling }
 import ./core/shake { Shake }
 import ./core/sides { Sides }
-import ./core/stillness { Stillness }
+import ./core/time_near { TimeNearMean }
 import ./core/tilt
 
 // An acceleration in m/s². With the device upright and facing its user, x points right, y points up
@@ -528,11 +528,11 @@ internal spec fn Tracker.has_nothing_under_way(self) -> Bool {
   @settling.candidate is none
     and @flip.needs_fresh_look
     and @flip.since_in_view is none
-    and @flip.rest.anchor is none
+    and @flip.rest.first is none
     and @lift.since_rest is none
-    and identical(@lift.stillness, Stillness.new())
-    and @lift.rest.anchor is none
-    and @lift.look.anchor is none
+    and identical(@lift.rest_in_samples, TimeNearMean.new())
+    and @lift.rest_in_gravity.first is none
+    and @lift.look.first is none
 }
 
 // Whether two trackers agree on all that gestures are recognized from.

@@ -5,8 +5,7 @@
 import vectors { vec3 }
 import ./core/pace { Pace }
 import ./core/run { Run }
-import ./core/steady { Steady }
-import ./core/stillness { Stillness }
+import ./core/time_near { TimeNearFirst, TimeNearMean }
 import ./motion { Correction, Gesture, Orientation, Sample, Tracker, Vector }
 
 // Whether a sample turned the screen.
@@ -361,10 +360,13 @@ pub fn touches_hide_no_gesture(edit one: Tracker, edit other: Tracker, sample: S
   prove if agreed { identical(one.shake_state(), other.shake_state()) }
   prove if agreed { identical(one.flip_state(), other.flip_state()) }
   prove if agreed {
-    identical(one.lift_state().stillness, other.lift_state().stillness)
+    identical(one.lift_state().rest_in_samples, other.lift_state().rest_in_samples)
   }
 
-  prove if agreed { identical(one.lift_state().rest, other.lift_state().rest) }
+  prove if agreed {
+    identical(one.lift_state().rest_in_gravity, other.lift_state().rest_in_gravity)
+  }
+
   prove if agreed { identical(one.lift_state().look, other.lift_state().look) }
   prove if agreed { identical(one.lift_state(), other.lift_state()) }
   is_same
@@ -607,7 +609,7 @@ pub fn only_reports_a_real_flip(edit tracker: Tracker, inputs: [Input]) -> Bool 
     }
 
     invariant if tracker.flip_state().needs_fresh_look {
-      tracker.flip_state().since_in_view is none and tracker.flip_state().rest.anchor is none
+      tracker.flip_state().since_in_view is none and tracker.flip_state().rest.first is none
     }
 
     sample = match input {
@@ -651,14 +653,16 @@ pub fn only_reports_a_real_lift(edit tracker: Tracker, inputs: [Input]) -> Bool 
   claim result
 
   tracker.restart()
-  var now: Duration? = none, rest: Rest? = none, stillness = Stillness.new()
+  var now: Duration? = none, rest: Rest? = none, stillness = TimeNearMean.new()
   var rested_at: Duration? = none, up_since: Duration? = none
   for input in inputs {
     invariant now == tracker.latest_time()
-    invariant is_calibrating(tracker) or identical(tracker.lift_state().rest.anchor, rest?.gravity)
-    invariant is_calibrating(tracker) or identical(tracker.lift_state().stillness, stillness)
+    invariant is_calibrating(tracker)
+      or identical(tracker.lift_state().rest_in_gravity.first, rest?.gravity)
+    invariant is_calibrating(tracker) or identical(tracker.lift_state().rest_in_samples, stillness)
     invariant if rest is some(still) { now is some(time) and still.since <= time }
-    invariant is_calibrating(tracker) or has_lasted(tracker.lift_state().rest, rest?.since, now)
+    invariant is_calibrating(tracker)
+      or has_lasted(tracker.lift_state().rest_in_gravity, rest?.since, now)
     invariant if tracker.lift_state().since_rest is some(since) and not is_calibrating(tracker) {
       now is some(time) and rested_at is some(rested) and rested <= time and time - rested <= since
     }
@@ -670,7 +674,7 @@ pub fn only_reports_a_real_lift(edit tracker: Tracker, inputs: [Input]) -> Bool 
       :sample(next) => next
       :call(call) => {
         if interrupts(edit tracker, call) {
-          (rest, rested_at, up_since, stillness) = (none, none, none, Stillness.new())
+          (rest, rested_at, up_since, stillness) = (none, none, none, TimeNearMean.new())
         }
 
         continue
@@ -682,7 +686,7 @@ pub fn only_reports_a_real_lift(edit tracker: Tracker, inputs: [Input]) -> Bool 
     update = tracker.add(sample) catch _ { continue }
     gravity = tracker.gravity() else return false
     if is_gap(now, sample.at) {
-      (now, rest, rested_at, up_since, stillness) = (none, none, none, none, Stillness.new())
+      (now, rest, rested_at, up_since, stillness) = (none, none, none, none, TimeNearMean.new())
     }
 
     stillness.follow(acceleration, 0.3, sample.at - (now else sample.at))
@@ -703,7 +707,7 @@ pub fn only_reports_a_real_lift(edit tracker: Tracker, inputs: [Input]) -> Bool 
     }
 
     if was_calibrating {
-      (rest, rested_at, up_since, stillness) = (none, none, none, Stillness.new())
+      (rest, rested_at, up_since, stillness) = (none, none, none, TimeNearMean.new())
     }
 
     if update.gesture == :lift {
@@ -746,8 +750,8 @@ pub fn ignores_a_swing(edit tracker: Tracker, samples: [Sample]) -> Bool {
 data Rest { gravity: Vector, since: Duration }
 
 // Whether a timer has counted no more than the time that has really passed since `start`.
-spec fn has_lasted(steady: Steady, start: Duration?, now: Duration?) -> Bool {
-  steady.anchor is none
+spec fn has_lasted(steady: TimeNearFirst, start: Duration?, now: Duration?) -> Bool {
+  steady.first is none
     or (start is some(first) and now is some(time) and steady.duration <= time - first)
 }
 

@@ -2,7 +2,7 @@
 
 import ./gravity { Reading }
 import ./pose { is_face_down, is_in_view }
-import ./steady { Steady }
+import ./time_near { TimeNearFirst }
 
 // A device that's been face down for longer, as in a bag, isn't flipped by coming to rest.
 const time_allowed = 3s
@@ -21,7 +21,7 @@ const cos_15 = 0.966
 // `since_in_view` is none until the screen has been in view, and again after each flip.
 pub type Flip {
   pub readonly since_in_view: Duration? = none,
-  pub readonly rest: Steady = Steady.new(),
+  pub readonly rest: TimeNearFirst = TimeNearFirst.new(),
   pub readonly needs_fresh_look: Bool = false,
 }
 
@@ -41,7 +41,7 @@ pub fn Flip.follow(edit self, reading: Reading, is_agitated: Bool) -> Bool {
   was_in_view = @since_in_view is some(since) and since <= longest_throw
   if is_in_view(reading.gravity) and (was_in_view or not is_agitated) { @since_in_view = 0s }
   if not is_face_down(reading.gravity) {
-    @rest = Steady.new()
+    @rest = TimeNearFirst.new()
     return false
   }
 

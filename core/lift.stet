@@ -2,8 +2,7 @@
 
 import ./gravity { Reading }
 import ./pose { is_flat, is_in_view, is_raised, is_weightless }
-import ./steady { Steady }
-import ./stillness { Stillness }
+import ./time_near { TimeNearFirst, TimeNearMean }
 
 // The drift is in m/s². It's less than the gentlest walk, so a device that's carried flat isn't
 // lying still.
@@ -22,10 +21,10 @@ const look_drift = 0.175
 pub type Lift {
   // The samples show a rest from when it begins. Gravity takes up to a second longer, but it shows
   // one on a surface that's vibrating.
-  pub readonly stillness: Stillness = Stillness.new(),
-  pub readonly rest: Steady = Steady.new(),
+  pub readonly rest_in_samples: TimeNearMean = TimeNearMean.new(),
+  pub readonly rest_in_gravity: TimeNearFirst = TimeNearFirst.new(),
 
-  pub readonly look: Steady = Steady.new(),
+  pub readonly look: TimeNearFirst = TimeNearFirst.new(),
   pub readonly since_flat: Duration = 0s,
 
   // It's none until the device has lain still, and again after each lift.
@@ -38,14 +37,16 @@ pub fn Lift.new() -> Lift { Lift {} }
 pub fn Lift.follow(edit self, reading: Reading, is_off_level: Bool, is_agitated: Bool) -> Bool {
   if edit @since_rest is some(since) { since += reading.elapsed }
   @since_flat = if is_flat(reading.gravity) { 0s } else { @since_flat + reading.elapsed }
-  @rest.follow(reading.gravity, rest_drift, reading.elapsed)
-  @stillness.follow(reading.acceleration, rest_drift, reading.elapsed)
+  @rest_in_gravity.follow(reading.gravity, rest_drift, reading.elapsed)
+  @rest_in_samples.follow(reading.acceleration, rest_drift, reading.elapsed)
 
   // The samples of a fall are as even as those of a rest.
-  is_still = @stillness.duration >= rest_time and not is_weightless(reading.acceleration)
-  if is_flat(reading.gravity) and (is_still or @rest.duration >= rest_time) { @since_rest = 0s }
+  samples_show_rest =
+    @rest_in_samples.duration >= rest_time and not is_weightless(reading.acceleration)
+  gravity_shows_rest = @rest_in_gravity.duration >= rest_time
+  if is_flat(reading.gravity) and (samples_show_rest or gravity_shows_rest) { @since_rest = 0s }
   if not is_raised(reading.gravity) or not is_in_view(reading.gravity) {
-    @look = Steady.new()
+    @look = TimeNearFirst.new()
     return false
   }
 

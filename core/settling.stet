@@ -2,7 +2,7 @@
 
 import ./gravity { Reading }
 import ./pose { Orientation, clear_orientation }
-import ./steady { Steady }
+import ./time_near { TimeNearFirst }
 
 const settle_time = 300ms
 
@@ -12,7 +12,7 @@ const settle_drift = 0.26
 
 pub type Settling {
   pub readonly candidate: Orientation? = none,
-  pub readonly steady: Steady = Steady.new(),
+  pub readonly steady: TimeNearFirst = TimeNearFirst.new(),
 }
 
 pub fn Settling.new() -> Settling { Settling {} }
