@@ -3,7 +3,6 @@
 // again on purpose, so that a slip in the code's constants breaks a proof.
 
 import vectors { vec3 }
-import ./core/pace { Pace }
 import ./core/run { Run }
 import ./core/time_near { TimeNearFirst, TimeNearMean }
 import ./motion { Correction, Gesture, Orientation, Sample, Tracker, Vector }
@@ -475,7 +474,7 @@ pub fn needs_four_strokes(samples: [Sample]) -> Bool {
     now = sample.at
     if update.gesture == :shake {
       stroke = latest else return false
-      if stroke.number < 4 or not stroke.pace.is_kept { return false }
+      if stroke.number < 4 or not stroke.timing.is_steady { return false }
     }
 
     if was_shaking or tracker.is_shaking() { latest = none }
@@ -491,15 +490,16 @@ data Stroke {
   hardest: Vector,
   began: Duration,
   ended: Duration,
-  pace: Pace,
+  timing: Timing,
   number: Int = 1,
 }
 
 spec fn is_stroke_of(run: Run, stroke: Stroke, now: Duration) -> Bool {
+  timing = stroke.timing
   identical(run.latest.direction, stroke.direction)
     and identical(run.latest.reach, stroke.reach)
     and identical(run.latest.hardest, stroke.hardest)
-    and identical(run.pace, stroke.pace)
+    and run.pace.state() == (timing.is_steady, timing.lead, timing.slack, timing.interval)
     and run.strokes == stroke.number
     and run.latest.age == now - stroke.began
     and run.latest.paused_for == now - stroke.ended
@@ -520,28 +520,50 @@ fn next_stroke(previous: Stroke?, movement: Vector, at: Duration, elapsed: Durat
     hardest: movement,
     began: at,
     ended: at,
-    pace: Pace.new(elapsed),
+    timing: Timing { slack: min(elapsed, 40ms) },
   }
 
   fresh: Stroke? = if strength >= 12.0 { first } else { none }
   var last = previous else return fresh
   if at - last.ended > 350ms or at - last.began > 500ms { return fresh }
-  if (fresh is none and at - last.began >= 40ms) or last.reach < last.hardest.length() / 2.0 {
+  if (fresh is none and at - last.began >= 40ms) or last.reach < last.hardest.length() * 0.5 {
     last.direction = last.hardest.normalize_or_zero()
   }
 
   if fresh is none { return last }
   if direction.dot(last.direction) <= -0.5 {
     back = Stroke { ..first, direction: -last.direction }
-    pace = last.pace.after(at - last.began, elapsed)
-      else return if last.number == 1 or last.pace.was_early() { back } else { first }
-    last = Stroke { ..back, reach: 0.0, ended: last.ended, pace, number: min(last.number, 3) + 1 }
+    timing = next_timing(last.timing, at - last.began, elapsed)
+      else return if last.number == 1 or last.timing.lead > 0s { back } else { first }
+    last = Stroke { ..back, reach: 0.0, ended: last.ended, timing, number: min(last.number, 3) + 1 }
   }
 
   if direction.dot(last.direction) >= 0.5 { last.ended = at }
   if not (direction.dot(last.direction) > 0.0) { return last }
   hardest = if strength > last.hardest.length() { movement } else { last.hardest }
   Stroke { ..last, reach: max(last.reach, movement.dot(last.direction)), hardest }
+}
+
+// `lead` is how far the strokes are ahead of one every 40 ms, and `slack` is how far they may be.
+data Timing {
+  slack: Duration,
+  lead: Duration = 0s,
+  interval: Duration = 0s,
+  is_steady: Bool = true,
+}
+
+// Strokes are a rattle, which gives none, once their lead is as long as the wait for the sample
+// that began the last one on time, or 40 ms. They're steady unless the latest two were both early,
+// or the latest three took over 700 ms to begin.
+fn next_timing(last: Timing, interval: Duration, elapsed: Duration) -> Timing? {
+  lead = last.lead + 40ms - interval
+  is_in_time = last.interval + interval <= 700ms
+  if lead <= 0s {
+    return Timing { slack: min(elapsed, 40ms), interval, is_steady: is_in_time }
+  }
+
+  if lead >= last.slack { return none }
+  Timing { slack: last.slack, lead, interval, is_steady: is_in_time and last.lead <= 0s }
 }
 
 // Returns false if a shake is ever reported less than 600 ms after `knock`, at a movement with less
@@ -653,13 +675,14 @@ pub fn only_reports_a_real_lift(edit tracker: Tracker, inputs: [Input]) -> Bool 
   claim result
 
   tracker.restart()
-  var now: Duration? = none, rest: Rest? = none, stillness = TimeNearMean.new()
+  var now: Duration? = none, rest: Rest? = none, cluster: Cluster? = none
   var rested_at: Duration? = none, up_since: Duration? = none
   for input in inputs {
     invariant now == tracker.latest_time()
     invariant is_calibrating(tracker)
       or identical(tracker.lift_state().rest_in_gravity.first, rest?.gravity)
-    invariant is_calibrating(tracker) or identical(tracker.lift_state().rest_in_samples, stillness)
+    invariant is_calibrating(tracker)
+      or is_timing(tracker.lift_state().rest_in_samples, cluster, now)
     invariant if rest is some(still) { now is some(time) and still.since <= time }
     invariant is_calibrating(tracker)
       or has_lasted(tracker.lift_state().rest_in_gravity, rest?.since, now)
@@ -674,7 +697,7 @@ pub fn only_reports_a_real_lift(edit tracker: Tracker, inputs: [Input]) -> Bool 
       :sample(next) => next
       :call(call) => {
         if interrupts(edit tracker, call) {
-          (rest, rested_at, up_since, stillness) = (none, none, none, TimeNearMean.new())
+          (rest, rested_at, up_since, cluster) = (none, none, none, none)
         }
 
         continue
@@ -686,10 +709,11 @@ pub fn only_reports_a_real_lift(edit tracker: Tracker, inputs: [Input]) -> Bool 
     update = tracker.add(sample) catch _ { continue }
     gravity = tracker.gravity() else return false
     if is_gap(now, sample.at) {
-      (now, rest, rested_at, up_since, stillness) = (none, none, none, none, TimeNearMean.new())
+      (now, rest, rested_at, up_since, cluster) = (none, none, none, none, none)
     }
 
-    stillness.follow(acceleration, 0.3, sample.at - (now else sample.at))
+    samples = next_cluster(cluster, acceleration, sample.at)
+    cluster = samples
     now = sample.at
     still = if rest is some(before) and (gravity - before.gravity).length() <= 0.3 {
       before
@@ -698,7 +722,7 @@ pub fn only_reports_a_real_lift(edit tracker: Tracker, inputs: [Input]) -> Bool 
     }
 
     rest = still
-    is_still = sample.at - still.since >= 1s or stillness.duration >= 1s
+    is_still = sample.at - still.since >= 1s or sample.at - samples.since >= 1s
     if is_nearly_flat(gravity) and is_still { rested_at = sample.at }
     up_since = if is_raised(gravity) and is_in_view(gravity) {
       up_since else sample.at
@@ -707,7 +731,7 @@ pub fn only_reports_a_real_lift(edit tracker: Tracker, inputs: [Input]) -> Bool 
     }
 
     if was_calibrating {
-      (rest, rested_at, up_since, stillness) = (none, none, none, TimeNearMean.new())
+      (rest, rested_at, up_since, cluster) = (none, none, none, none)
     }
 
     if update.gesture == :lift {
@@ -748,6 +772,27 @@ pub fn ignores_a_swing(edit tracker: Tracker, samples: [Sample]) -> Bool {
 
 // Gravity has stayed within 0.3 m/s² of this value since then.
 data Rest { gravity: Vector, since: Duration }
+
+// Each of `count` samples since then was within 0.3 m/s² of the mean of those before it.
+data Cluster { mean: Vector, count: F64, since: Duration }
+
+fn next_cluster(previous: Cluster?, acceleration: Vector, at: Duration) -> Cluster {
+  if previous is some(last) and (acceleration - last.mean).length() <= 0.3 {
+    count = last.count + 1.0
+    Cluster { mean: last.mean + (acceleration - last.mean) / count, count, since: last.since }
+  } else {
+    Cluster { mean: acceleration, count: 1.0, since: at }
+  }
+}
+
+spec fn is_timing(timer: TimeNearMean, cluster: Cluster?, now: Duration?) -> Bool {
+  samples = cluster else return timer.mean is none
+  identical(timer.mean, some(samples.mean))
+    and identical(timer.count, samples.count)
+    and now is some(time)
+    and samples.since <= time
+    and timer.duration <= time - samples.since
+}
 
 // Whether a timer has counted no more than the time that has really passed since `start`.
 spec fn has_lasted(steady: TimeNearFirst, start: Duration?, now: Duration?) -> Bool {
