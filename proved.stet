@@ -7,7 +7,7 @@
 import vectors { vec3 }
 import ./core/run { Run }
 import ./core/time_near { TimeNearFirst, TimeNearMean }
-import ./motion { Correction, Gesture, Orientation, Sample, Tracker, Vector }
+import ./motion { Correction, Gesture, Orientation, Sample, Tracker, Update, Vector }
 
 part proved/inputs
 part proved/poses

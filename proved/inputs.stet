@@ -11,6 +11,32 @@ pub type Call =
   | cancel_calibration
   | set_correction(Correction)
 
+// What came of one input.
+data Step {
+  // It's none for a call, and for a sample that was refused.
+  taken: (Sample, Update)? = none,
+
+  // Whether it was a sample in a calibration, or a call that ended one or changed the correction.
+  is_interruption: Bool = false,
+}
+
+fn perform(edit tracker: Tracker, input: Input) -> Step {
+  match input {
+    :call(call) => Step { is_interruption: interrupts(edit tracker, call) }
+    :sample(sample) => {
+      was_calibrating = is_calibrating(tracker)
+      update = tracker.add(sample) catch _ { return Step {} }
+      Step { taken: (sample, update), is_interruption: was_calibrating }
+    }
+  }
+}
+
+// Whether nothing from before this step may count toward a turn, a flip or a lift. `previous` is
+// the time of the last sample before it.
+fn Step.breaks_off(self, previous: Duration?) -> Bool {
+  @is_interruption or (@taken is some((sample, _)) and is_gap(previous, sample.at))
+}
+
 // Returns whether the call ended a calibration or changed the correction.
 fn interrupts(edit tracker: Tracker, call: Call) -> Bool {
   spec earlier = old tracker

@@ -9,80 +9,72 @@ pub fn only_reports_a_real_lift(edit tracker: Tracker, inputs: [Input]) -> Bool 
   claim result
 
   tracker.restart()
-  var now: Duration? = none, rest: Rest? = none, cluster: Cluster? = none
-  var rested_at: Duration? = none, up_since: Duration? = none
+  var now: Duration? = none, seen = BeforeLift {}
   for input in inputs {
     invariant now == tracker.latest_time()
     invariant is_calibrating(tracker)
-      or identical(tracker.lift_state().rest_in_gravity.first, rest?.gravity)
+      or identical(tracker.lift_state().rest_in_gravity.first, seen.rest?.gravity)
     invariant is_calibrating(tracker)
-      or is_timing(tracker.lift_state().rest_in_samples, cluster, now)
-    invariant if rest is some(still) { now is some(time) and still.since <= time }
+      or is_timing(tracker.lift_state().rest_in_samples, seen.cluster, now)
+    invariant if seen.rest is some(still) { now is some(time) and still.since <= time }
     invariant is_calibrating(tracker)
-      or has_lasted(tracker.lift_state().rest_in_gravity, rest?.since, now)
+      or has_lasted(tracker.lift_state().rest_in_gravity, seen.rest?.since, now)
     invariant if tracker.lift_state().since_rest is some(since) and not is_calibrating(tracker) {
-      now is some(time) and rested_at is some(rested) and rested <= time and time - rested <= since
+      now is some(time)
+        and seen.rested_at is some(rested)
+        and rested <= time
+        and time - rested <= since
     }
 
-    invariant if up_since is some(up) { now is some(time) and up <= time }
-    invariant is_calibrating(tracker) or has_lasted(tracker.lift_state().look, up_since, now)
+    invariant if seen.up_since is some(up) { now is some(time) and up <= time }
+    invariant is_calibrating(tracker) or has_lasted(tracker.lift_state().look, seen.up_since, now)
 
-    sample = match input {
-      :sample(next) => next
-      :call(call) => {
-        if interrupts(edit tracker, call) {
-          (rest, rested_at, up_since, cluster) = (none, none, none, none)
-        }
-
-        continue
-      }
-    }
-
-    was_calibrating = is_calibrating(tracker)
+    step = perform(edit tracker, input)
+    if step.breaks_off(now) { seen = BeforeLift {} }
+    (sample, update) = step.taken else continue
     acceleration = corrected(tracker, sample)
-    update = tracker.add(sample) catch _ { continue }
     gravity = tracker.gravity() else return false
-    if is_gap(now, sample.at) {
-      (now, rest, rested_at, up_since, cluster) = (none, none, none, none, none)
-    }
-
-    samples = next_cluster(cluster, acceleration, sample.at)
-    cluster = samples
     now = sample.at
-    still = if rest is some(before) and (gravity - before.gravity).length() <= 0.3 {
-      before
-    } else {
-      Rest { gravity, since: sample.at }
-    }
-
-    rest = still
-    is_still = sample.at - still.since >= 1s or sample.at - samples.since >= 1s
-    if is_nearly_flat(gravity) and is_still { rested_at = sample.at }
-    up_since = if is_raised(gravity) and is_in_view(gravity) {
-      up_since else sample.at
-    } else {
-      none
-    }
-
-    if was_calibrating {
-      (rest, rested_at, up_since, cluster) = (none, none, none, none)
-    }
+    if not step.is_interruption { seen.note(acceleration, gravity, sample.at) }
 
     if update.gesture == :lift {
-      rested = rested_at else return false
-      up = up_since else return false
+      rested = seen.rested_at else return false
+      up = seen.up_since else return false
       if sample.at - rested > 3s or sample.at - up < 300ms { return false }
       if not is_in_view(acceleration) or is_nearly_flat(acceleration) { return false }
       if could_be_pushed_level(acceleration) { return false }
-      rested_at = none
+      seen.rested_at = none
     }
   }
 
   true
 }
 
+// What has been seen that may count toward a lift.
+data BeforeLift {
+  rest: Rest? = none,
+  cluster: Cluster? = none,
+  rested_at: Duration? = none,
+  up_since: Duration? = none,
+}
+
+fn BeforeLift.note(edit self, acceleration: Vector, gravity: Vector, at: Duration) {
+  rest = next_rest(@rest, gravity, at)
+  cluster = next_cluster(@cluster, acceleration, at)
+  is_still = at - rest.since >= 1s or at - cluster.since >= 1s
+  if is_nearly_flat(gravity) and is_still { @rested_at = at }
+  @rest = rest
+  @cluster = cluster
+  @up_since = if is_raised(gravity) and is_in_view(gravity) { @up_since else at } else { none }
+}
+
 // Gravity has stayed within 0.3 m/s² of this value since then.
 data Rest { gravity: Vector, since: Duration }
+
+fn next_rest(previous: Rest?, gravity: Vector, at: Duration) -> Rest {
+  if previous is some(last) and (gravity - last.gravity).length() <= 0.3 { return last }
+  Rest { gravity, since: at }
+}
 
 // Each of `count` samples since then was within 0.3 m/s² of the mean of those before it.
 data Cluster { mean: Vector, count: F64, since: Duration }

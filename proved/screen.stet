@@ -37,21 +37,13 @@ pub fn waits_between_strokes(edit tracker: Tracker, inputs: [Input]) -> Bool {
     invariant if is_too_soon { tracker.shake_state().calm_for < 350ms }
 
     before = tracker.orientation()
-    sample = match input {
-      :sample(next) => next
-      :call(call) => {
-        _ = interrupts(edit tracker, call)
-        if is_too_soon and tracker.orientation() != before { return false }
-        continue
-      }
+    if perform(edit tracker, input).taken is some((sample, update)) {
+      if is_moving(tracker, 8.0) { last_moved = sample.at }
+      is_too_soon = last_moved is some(moved) and sample.at - moved < 350ms
+      if is_too_soon and update.gesture is some(:flip | :lift) { return false }
     }
 
-    update = tracker.add(sample) catch _ { continue }
-    if is_moving(tracker, 8.0) { last_moved = sample.at }
-    is_too_soon = last_moved is some(moved) and sample.at - moved < 350ms
-    if is_too_soon {
-      if update.orientation != before or update.gesture is some(:flip | :lift) { return false }
-    }
+    if is_too_soon and tracker.orientation() != before { return false }
   }
 
   true
@@ -92,26 +84,19 @@ pub fn waits_for_a_pose_to_settle(
       has_lasted(tracker.settling_state().steady, held_since, now)
     }
 
-    match input {
-      :call(call) => {
-        if call is :set_touches(count) { is_touched = count > 0 }
-        if interrupts(edit tracker, call) or is_touched { held_since = none }
-      }
-      :sample(sample) => {
-        was_calibrating = is_calibrating(tracker)
-        before = tracker.orientation()
-        was_waiting = tracker.waiting_turn() == target
-        update = tracker.add(sample) catch _ { continue }
-        gravity = tracker.gravity() else return false
-        if is_gap(now, sample.at) { held_since = none }
-        now = sample.at
-        is_held = is_raised(gravity) and is_held_in(target, gravity) and not is_touched
-        held_since = if is_held and not was_calibrating { held_since else sample.at } else { none }
-        if update.orientation == target and before != target and not was_waiting {
-          held = held_since else return false
-          if sample.at - held < 300ms { return false }
-        }
-      }
+    before = tracker.orientation()
+    was_waiting = tracker.waiting_turn() == target
+    step = perform(edit tracker, input)
+    if input is :call(:set_touches(count)) { is_touched = count > 0 }
+    if step.breaks_off(now) or is_touched { held_since = none }
+    (sample, update) = step.taken else continue
+    gravity = tracker.gravity() else return false
+    now = sample.at
+    is_held = is_raised(gravity) and is_held_in(target, gravity) and not is_touched
+    held_since = if is_held and not step.is_interruption { held_since else sample.at } else { none }
+    if update.orientation == target and before != target and not was_waiting {
+      held = held_since else return false
+      if sample.at - held < 300ms { return false }
     }
   }
 

@@ -15,15 +15,7 @@ pub fn reports_one_shake_once(edit tracker: Tracker, inputs: [Input]) -> Int {
         and last_moved <= now
         and tracker.shake_state().calm_for <= now - last_moved)
 
-    sample = match input {
-      :sample(next) => next
-      :call(call) => {
-        _ = interrupts(edit tracker, call)
-        continue
-      }
-    }
-
-    update = tracker.add(sample) catch _ { continue }
+    (sample, update) = perform(edit tracker, input).taken else continue
     if is_moving(tracker, 8.0) { last_moved = sample.at }
     if shakes > 0 and sample.at - last_moved >= 500ms { break }
     if update.gesture == :shake { shakes += 1 }
@@ -53,18 +45,10 @@ pub fn ignores_a_bump(inputs: [Input]) -> Bool {
       tracker.latest_time() is some(now) and hits.first <= hits.last <= now
     }
 
-    sample = match input {
-      :sample(next) => next
-      :call(call) => {
-        _ = interrupts(edit tracker, call)
-        continue
-      }
-    }
-
-    was_calibrating = is_calibrating(tracker)
-    update = tracker.add(sample) catch _ { continue }
+    step = perform(edit tracker, input)
+    (sample, update) = step.taken else continue
     var lasted = 0s
-    if was_calibrating {
+    if step.is_interruption {
       burst = none
     } else if is_moving(tracker, 12.0) {
       first = if burst is some(hits) and sample.at - hits.last <= 350ms {
@@ -108,15 +92,7 @@ pub fn ignores_what_dies_away(edit tracker: Tracker, knock: Sample, inputs: [Inp
       tracker.shake_state().peak.remembers(strength, now - knock.at)
     }
 
-    sample = match input {
-      :sample(next) => next
-      :call(call) => {
-        _ = interrupts(edit tracker, call)
-        continue
-      }
-    }
-
-    update = tracker.add(sample) catch _ { continue }
+    (sample, update) = perform(edit tracker, input).taken else continue
     if sample.at - knock.at >= 600ms { break }
     was_gap = was_gap or is_gap(now, sample.at)
     now = sample.at

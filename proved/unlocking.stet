@@ -101,15 +101,7 @@ pub fn keeps_no_offer_once_flat(edit tracker: Tracker, inputs: [Input]) -> Bool 
         and tracker.shake_state().calm_for >= min(time - moved, 200ms)
     }
 
-    sample = match input {
-      :sample(next) => next
-      :call(call) => {
-        _ = interrupts(edit tracker, call)
-        continue
-      }
-    }
-
-    update = tracker.add(sample) catch _ { continue }
+    (sample, update) = perform(edit tracker, input).taken else continue
     acceleration = corrected(tracker, sample)
     gravity = tracker.gravity() else return false
     if is_gap(now, sample.at) { last_moved = none }
