@@ -15,12 +15,6 @@ pub fn stays_put_when_pushed_level(edit tracker: Tracker, sample: Sample) -> Boo
   turns(edit tracker, sample)
 }
 
-pub fn stays_put_when_moved_hard(edit tracker: Tracker, sample: Sample) -> Bool {
-  claim if is_moving(tracker, 8.0) { not result }
-
-  turns(edit tracker, sample)
-}
-
 // Returns false if the screen turns, or there's a flip or a lift, less than 350 ms after a movement
 // of 8 m/s². That covers the first strokes of a shake, before it's recognized.
 pub fn waits_between_strokes(edit tracker: Tracker, inputs: [Input]) -> Bool {
