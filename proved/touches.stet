@@ -9,6 +9,10 @@ pub fn touches_hide_no_gesture(edit one: Tracker, edit other: Tracker, sample: S
 
   spec agreed = one.senses_like(other)
   is_same = gesture_at(edit one, sample) == gesture_at(edit other, sample)
+
+  // Comparing two whole runs of `add` at once takes the prover a long search, which can give out.
+  // These steps only guide it. They compare one part at a time, in the order that `add` works them
+  // out, so that each builds on those before it. The lift is all that's left for the claim.
   prove if agreed { identical(one.sides_state(), other.sides_state()) }
   prove if agreed { identical(one.correction(), other.correction()) }
   prove if agreed { one.calibration() == other.calibration() }
@@ -16,16 +20,6 @@ pub fn touches_hide_no_gesture(edit one: Tracker, edit other: Tracker, sample: S
   prove if agreed { identical(one.clearance_state(), other.clearance_state()) }
   prove if agreed { identical(one.shake_state(), other.shake_state()) }
   prove if agreed { identical(one.flip_state(), other.flip_state()) }
-  prove if agreed {
-    identical(one.lift_state().rest_in_samples, other.lift_state().rest_in_samples)
-  }
-
-  prove if agreed {
-    identical(one.lift_state().rest_in_gravity, other.lift_state().rest_in_gravity)
-  }
-
-  prove if agreed { identical(one.lift_state().look, other.lift_state().look) }
-  prove if agreed { identical(one.lift_state(), other.lift_state()) }
   is_same
 }
 
