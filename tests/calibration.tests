@@ -82,7 +82,7 @@ test "the result can be read at the sixth side, and is in use at once" {
   expect rig.tracker.sides_remaining() == [:screen_up] and rig.tracker.correction() == Correction {}
   rig.hold(20ms)
   expect rig.has_found(sensor_s, 0.001, 0.001)
-  gravity = rig.tracker.gravity() else panic("it has had samples")
+  gravity = rig.gravity()
   expect is_near(rig.tracker.movement(), vec3(0.0, 0.0, 9.807) - gravity, 0.001)
   expect is_near(gravity, face_up.gravity(), 0.15)
 
@@ -186,7 +186,7 @@ test "setting a correction cancels it, unless that's refused" {
 test "a neutral pose outlasts a calibration" {
   var rig = Rig.with_sensor(sensor_s, Attitude { incline: 40.0 })
   rig.hold(1s)
-  rig.tracker.set_neutral(rig.tracker.gravity() else panic("it has had samples"))
+  rig.tracker.set_neutral(rig.gravity())
   rig.tracker.start_calibration()
   rig.rest_on(six_sides + [Attitude { incline: 40.0 }])
   expect rig.has_found(sensor_s, 0.001, 0.001)
@@ -222,7 +222,7 @@ fn just_calibrated(sensor: Correction, poses: [Attitude]) -> Rig {
 fn Rig.restored_tilt(self) -> F64 {
   var restored = Rig.with_sensor(@sensor, @attitude)
   restored.tracker.set_correction(@tracker.correction())
-  restored.tracker.set_neutral(@tracker.gravity() else panic("it has had samples"))
+  restored.tracker.set_neutral(@gravity())
   restored.hold(3s)
   tilt = restored.tracker.tilt() else panic("it isn't falling")
   tilt.right.hypot(tilt.forward)

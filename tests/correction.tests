@@ -2,7 +2,6 @@ import motion { BadCorrection, Correction, Sample, Tracker }
 import vectors { vec3 }
 import ./rig {
   Attitude, Percent, Rate, Rig, any_correction, face_down, face_up, is_near, sensor_s, upright,
-  wave,
 }
 
 const zero = vec3(0.0, 0.0, 0.0)
@@ -128,8 +127,8 @@ test "so does one that's swinging" {
   var always = copy changed
   always.tracker.set_correction(sensor_s)
   duration = 1s + 20ms * each(0..13)
-  changed.push(duration, seconds => vec3(7.0 * wave(4.0, seconds), 0.0, 0.0))
-  always.push(duration, seconds => vec3(7.0 * wave(4.0, seconds), 0.0, 0.0))
+  changed.shake(duration, 7.0)
+  always.shake(duration, 7.0)
   changed.tracker.set_correction(sensor_s)
   expect is_near(changed.tracker.movement(), always.tracker.movement() else zero, 1e-6)
 }
@@ -191,10 +190,7 @@ test "a shake is one shake, wherever in it the correction changes" {
   before = 20ms * each(0..50)
   rig.shake(before)
   rig.tracker.set_correction(sensor_s)
-  rig.push(
-    1s - before,
-    seconds => vec3(22.0 * wave(4.0, seconds + before.float_seconds()), 0.0, 0.0),
-  )
+  rig.shake(1s - before, so_far: before)
   expect rig.gestures == [:shake]
   rig.shake(2s)
   expect rig.gestures == [:shake] and rig.turns == []

@@ -1,17 +1,11 @@
 import motion { Orientation }
-import ./rig { Attitude, Rig, upright, wave }
+import ./rig { Attitude, Rig, locked_and_twisted, upright, wave }
 
-// It was locked in portrait, and is now held sideways.
-fn locked_and_turned() -> Rig {
+test "a locked screen only suggests, until it's unlocked" {
   var rig = Rig(upright(0.0))
   rig.tracker.lock()
   rig.turn_to(upright(90.0))
   rig.hold(1s)
-  rig
-}
-
-test "a locked screen only suggests, until it's unlocked" {
-  var rig = locked_and_turned()
   expect rig.turns == [] and rig.suggestion == :landscape_left
   rig.unlock()
   expect rig.turns == [:landscape_left] and rig.tracker.suggestion() is none
@@ -20,7 +14,7 @@ test "a locked screen only suggests, until it's unlocked" {
 }
 
 test "an accepted suggestion turns the screen when the finger lifts, and it's still locked" {
-  var rig = locked_and_turned()
+  var rig = locked_and_twisted([90.0], Rig(upright(0.0)))
   rig.tracker.set_touches(1)
   rig.hold(100ms)
   expect rig.tracker.accept_suggestion()
@@ -36,7 +30,7 @@ test "an accepted suggestion turns the screen when the finger lifts, and it's st
 }
 
 test "a suggestion is withdrawn when the device is turned back or laid down" {
-  var rig = locked_and_turned()
+  var rig = locked_and_twisted([90.0], Rig(upright(0.0)))
   rig.turn_to(each(upright(0.0), Attitude { incline: 0.0, roll: 90.0 }))
   rig.hold(1s)
   expect rig.suggestion is none and not rig.tracker.accept_suggestion()
@@ -44,7 +38,7 @@ test "a suggestion is withdrawn when the device is turned back or laid down" {
 }
 
 test "a suggestion doesn't flicker at a boundary" {
-  var rig = locked_and_turned()
+  var rig = locked_and_twisted([90.0], Rig(upright(0.0)))
   for step in 0..200 {
     rig.turn_to(upright(50.0 + 15.0 * wave(0.01, F64(step))), 40ms)
     expect rig.suggestion == :landscape_left
@@ -67,7 +61,7 @@ test "nothing is suggested that an unlocked screen wouldn't have done" {
 }
 
 test "the locked orientation comes back after a screen that didn't allow it" {
-  var rig = locked_and_turned()
+  var rig = locked_and_twisted([90.0], Rig(upright(0.0)))
   rig.tracker.allow([:landscape_right, :landscape_left])
   rig.tracker.lock()
   rig.hold(1s)

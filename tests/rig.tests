@@ -41,7 +41,13 @@ pub fn Attitude.gravity(self) -> Vector {
 
 pub fn wave(hertz: F64, seconds: F64) -> F64 { (tau * hertz * seconds).sin() }
 
-// Sensor S, which reads a few percent off.
+// What's left of a knock of strength 1 on something springy. It falls to 37% every `decay` seconds,
+// and begins `lead` seconds into a swing.
+pub fn ringing(hertz: F64, decay: F64, seconds: F64, lead: F64 = 0.0) -> F64 {
+  (-seconds / decay).exp() * wave(hertz, seconds + lead)
+}
+
+// A sensor that reads a few percent off.
 pub const sensor_s = Correction { gain: vec3(1.03, 0.97, 1.04), offset: vec3(0.3, -0.2, 0.4) }
 
 // Draws from the whole range of corrections.
@@ -56,6 +62,12 @@ pub fn any_correction(parts: [Percent; 6]) -> Correction {
 
 pub fn is_near(found: Vector?, expected: Vector, tolerance: F64) -> Bool {
   found is some(vector) and (vector - expected).length() <= tolerance
+}
+
+// Whether the tilt is within `tolerance` degrees of this.
+pub fn has_tilt(tracker: Tracker, right: F64, forward: F64, tolerance: F64 = 0.01) -> Bool {
+  tilt = tracker.tilt() else return false
+  (tilt.right - right).hypot(tilt.forward - forward) <= tolerance
 }
 
 pub data Rig {
@@ -127,9 +139,9 @@ pub fn Rig.turn_to(edit self, target: Attitude, duration: Duration = 400ms) {
   @attitude = target
 }
 
-// Shakes the device from side to side.
-pub fn Rig.shake(edit self, duration: Duration) {
-  @push(duration, seconds => vec3(22.0 * wave(4.0, seconds), 0.0, 0.0))
+// Shakes the device from side to side. `so_far` is for carrying on a shake from where it stopped.
+pub fn Rig.shake(edit self, duration: Duration, strength: F64 = 22.0, so_far: Duration = 0s) {
+  @push(duration, seconds => vec3(strength * wave(4.0, seconds + so_far.float_seconds()), 0.0, 0.0))
 }
 
 // Turns the device to each pose in 0.5 s, and rests it there for 2 s.
@@ -139,6 +151,25 @@ pub fn Rig.rest_on(edit self, poses: [Attitude]) {
     @hold(2s)
   }
 }
+
+// Twists the device to each angle in 0.5 s, as far from level as it is, and rests it there for 2 s.
+pub fn Rig.twist(edit self, rolls: [F64]) {
+  @rest_on(rolls.map(roll => Attitude { ..@attitude, roll }))
+}
+
+// The device was locked in portrait, and then twisted. Unless another is given, it has no noise and
+// is 60° from level.
+pub fn locked_and_twisted(
+  rolls: [F64],
+  take rig: Rig = Rig.noiseless(Attitude { incline: 60.0 }),
+) -> Rig {
+  rig.tracker.lock()
+  rig.twist(rolls)
+  rig
+}
+
+// The tracker's estimate, once it has had a sample.
+pub fn Rig.gravity(self) -> Vector { @tracker.gravity() else panic("it has had samples") }
 
 // Unlocks rotation, and records any turn that the call makes.
 pub fn Rig.unlock(edit self) {

@@ -1,5 +1,5 @@
 import vectors { vec3 }
-import ./rig { Percent, Rate, Rig, face_up, upright, wave }
+import ./rig { Percent, Rate, Rig, face_up, ringing, upright, wave }
 
 const directions = [vec3(1.0, 0.0, 0.0), vec3(0.0, -1.0, 0.0), vec3(0.0, 0.6, 0.8)]
 
@@ -44,7 +44,7 @@ test "a shake that begins with a hard knock counts" (rate: Rate) {
 test "a shake that flags, falters or changes direction is still one" (rate: Rate) {
   var rig = Rig(upright(0.0), rate)
   rig.shake(1s)
-  rig.push(2s, seconds => vec3(10.0 * wave(4.0, seconds), 0.0, 0.0))
+  rig.shake(2s, 10.0)
   rig.shake(1s)
   rig.hold(300ms)
   rig.push(2s, seconds => vec3(0.0, 0.0, 22.0 * wave(4.0, seconds)))
@@ -66,10 +66,7 @@ test "it's one shake wherever in a stroke the samples are lost, and holds the sc
   lost = each(300ms, 400ms, 480ms)
   rig.shake(before)
   rig.now += lost
-  rig.push(
-    2s,
-    seconds => vec3(22.0 * wave(4.0, seconds + (before + lost).float_seconds()), 0.0, 0.0),
-  )
+  rig.shake(2s, so_far: before + lost)
   expect rig.gestures == [:shake] and rig.turns == []
 }
 
@@ -106,17 +103,14 @@ test "nor does a bump that rings" (rate: Rate) {
   hertz = each(4.0, 8.0, 15.0, 47.0)
   (strength, decay) = each((40.0, 0.3), (150.0, 0.25), (1000.0, 0.1))
   var rig = Rig(upright(0.0), rate)
-  rig.push(
-    3s,
-    seconds => vec3(strength * (-seconds / decay).exp() * wave(hertz, seconds), 0.0, 0.0),
-  )
+  rig.push(3s, seconds => vec3(strength * ringing(hertz, decay, seconds), 0.0, 0.0))
   expect rig.gestures == [] and rig.turns == []
 }
 
 test "nor does one that rings at 8 Hz with a decay of up to 0.8 s" {
   decay = each(0.4, 0.6, 0.8)
   var rig = Rig(upright(0.0), 100)
-  rig.push(5s, seconds => vec3(40.0 * (-seconds / decay).exp() * wave(8.0, seconds), 0.0, 0.0))
+  rig.push(5s, seconds => vec3(40.0 * ringing(8.0, decay, seconds), 0.0, 0.0))
   expect rig.gestures == [] and rig.turns == []
 }
 
@@ -131,15 +125,15 @@ test "nor does any with a decay of up to 0.5 s, at four or more samples a swing"
   lead = F64(phase) / 100.0 / hertz
   decay = each(0.2, 0.5)
   var rig = Rig(upright(0.0), rate)
-  rig.push(4s, seconds => knock * (-seconds / decay).exp() * wave(hertz, seconds + lead))
+  rig.push(4s, seconds => knock * ringing(hertz, decay, seconds, lead))
   expect not rig.gestures.has(:shake)
 }
 
 test "nor does a knock on a mount that rings at two pitches" {
   var rig = Rig.noiseless(upright(0.0), each(100, 200, 400))
   rig.push(4s, seconds => {
-    a = 50.0 * (-seconds / 0.5).exp() * wave(9.0, seconds)
-    b = 20.0 * (-seconds / 0.5).exp() * wave(10.5, seconds)
+    a = 50.0 * ringing(9.0, 0.5, seconds)
+    b = 20.0 * ringing(10.5, 0.5, seconds)
     vec3(a + b, 0.0, b)
   })
 
@@ -171,7 +165,7 @@ test "nor do separate bumps, or an engine's rattle" {
 test "ringing that swells can be a shake, as README.md warns" {
   var rig = Rig.noiseless(upright(0.0), 200)
   rig.push(4s, seconds => {
-    vec3(60.0 * (-seconds / 0.5).exp() * (wave(8.0, seconds) - wave(8.5, seconds)), 0.0, 0.0)
+    vec3(60.0 * (ringing(8.0, 0.5, seconds) - ringing(8.5, 0.5, seconds)), 0.0, 0.0)
   })
 
   expect rig.gestures == [:shake]
@@ -181,7 +175,7 @@ test "a device that's turned as it's shaken only turns its screen afterward" (ra
   strength = each(10.0, 22.0)
   var rig = Rig(upright(0.0), rate)
   rig.attitude = upright(90.0)
-  rig.push(3s, seconds => vec3(strength * wave(4.0, seconds), 0.0, 0.0))
+  rig.shake(3s, strength)
   expect rig.turns == []
   rig.hold(1s)
   expect rig.turns == [:landscape_left]

@@ -1,6 +1,8 @@
 import motion { BadNeutral, Correction, Sample, Tracker, Vector }
 import vectors { vec3 }
-import ./rig { Attitude, Percent, Rig, any_correction, face_down, face_up, sensor_s, upright }
+import ./rig {
+  Attitude, Percent, Rig, any_correction, face_down, face_up, has_tilt, sensor_s, upright,
+}
 
 type Degrees = Int where -180 <= it <= 180
 
@@ -9,11 +11,6 @@ fn tracker_in(gravity: Vector, orientation: motion.Orientation = :portrait) -> T
   var tracker = Tracker.new(orientation)
   _ = tracker.add(Sample { at: 0s, acceleration: gravity })
   tracker
-}
-
-fn has_tilt(tracker: Tracker, right: F64, forward: F64, tolerance: F64 = 0.01) -> Bool {
-  tilt = tracker.tilt() else return false
-  (tilt.right - right).hypot(tilt.forward - forward) <= tolerance
 }
 
 test "at first, tilt is from face up" {
@@ -60,7 +57,7 @@ test "the size of a tilt is the angle between the poses" (angles: [Degrees; 4]) 
 
 test "the way it's held now can be the neutral pose" {
   var rig = Rig(Attitude { incline: 40.0 })
-  rig.tracker.set_neutral(rig.tracker.gravity() else panic("it has had samples"))
+  rig.tracker.set_neutral(rig.gravity())
   expect has_tilt(rig.tracker, 0.0, 0.0)
   rig.turn_to(Attitude { incline: 25.0 })
   rig.hold(1s)
@@ -95,8 +92,6 @@ test "a neutral pose that's rolled only counts as lying on your side once it's n
   sideways.set_neutral(upright(75.0).gravity())
   expect has_tilt(sideways, 20.0, 0.0)
 }
-
-fn Rig.gravity(self) -> Vector { @tracker.gravity() else panic("it has had samples") }
 
 test "S lying face up is tilted 1.9° until it has its numbers" {
   var rig = Rig.with_sensor(sensor_s)

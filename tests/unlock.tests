@@ -2,33 +2,15 @@
 
 import motion { Correction, Gesture, Orientation }
 import vectors { vec3 }
-import ./rig { Attitude, Percent, Rate, Rig, between, is_near, sensor_s, wave }
-
-// Twists the device to each angle in 0.5 s, at 60° from level, and holds it there for 2 s.
-fn Rig.twist(edit self, rolls: [F64]) {
-  @rest_on(rolls.map(roll => Attitude { incline: 60.0, roll }))
-}
-
-// It was locked in portrait, and then twisted. The sensor is perfect.
-fn locked_and_twisted(rolls: [F64]) -> Rig {
-  var rig = Rig.with_sensor(Correction {}, Attitude { incline: 60.0 })
-  rig.hold(2s)
-  rig.tracker.lock()
-  rig.twist(rolls)
-  rig
-}
-
-fn Rig.is_tilted(self, right: F64, forward: F64) -> Bool {
-  @tracker.tilt() is some(tilt)
-    and tilt.right.is_near(right, 0.1)
-    and tilt.forward.is_near(forward, 0.1)
+import ./rig {
+  Attitude, Percent, Rate, Rig, between, has_tilt, is_near, locked_and_twisted, sensor_s, wave,
 }
 
 test "unlocking takes the suggestion before the next sample, and tilt follows" {
   var rig = locked_and_twisted([90.0])
-  expect rig.suggestion == :landscape_left and rig.is_tilted(-60.0, 0.0)
+  expect rig.suggestion == :landscape_left and has_tilt(rig.tracker, -60.0, 0.0)
   rig.unlock()
-  expect rig.tracker.orientation() == :landscape_left and rig.is_tilted(0.0, -60.0)
+  expect rig.tracker.orientation() == :landscape_left and has_tilt(rig.tracker, 0.0, -60.0)
   expect rig.tracker.locked_to() is none and rig.tracker.suggestion() is none
   rig.hold(5s)
   expect rig.turns == [:landscape_left] and rig.gestures == []
@@ -212,7 +194,8 @@ test "it gives way to another orientation, without turning there and back" {
   (roll, turns) = each<(F64, List<Orientation>)>((0.0, []), (180.0, [:upside_down]))
   rig.rest_on([Attitude { incline: each(0.0, 60.0), roll }])
   rig.tracker.set_touches(0)
-  rig.twist([roll, roll + 40.0])
+  rig.rest_on([Attitude { incline: 60.0, roll }])
+  rig.twist([roll + 40.0])
   expect rig.turns == turns
 }
 
@@ -348,7 +331,7 @@ test "lying flat drops it, however briefly, and whatever else is going on" {
   rig.period = 20ms
   rig.tracker.cancel_calibration()
   rig.tracker.set_touches(0)
-  rig.twist([55.0])
+  rig.rest_on([Attitude { incline: 60.0, roll: 55.0 }])
   expect rig.turns == []
 }
 

@@ -2,11 +2,7 @@
 
 import motion { Correction, Orientation }
 import vectors { vec3 }
-import ./rig { Attitude, Rate, Rig, face_down, face_up, sensor_s, six_sides, upright, wave }
-
-fn Rig.shake_hard(edit self, duration: Duration) {
-  @push(duration, seconds => vec3(25.0 * wave(4.0, seconds), 0.0, 0.0))
-}
+import ./rig { Attitude, Rate, Rig, face_down, face_up, sensor_s, six_sides, upright }
 
 // Ends a calibration in each way that the caller can.
 fn Rig.stop(edit self) {
@@ -24,7 +20,7 @@ test "a suggestion goes and comes back, and only a shake after it counts" {
 
   rig.tracker.start_calibration()
   expect rig.tracker.suggestion() is none and not rig.tracker.accept_suggestion()
-  rig.shake_hard(2s)
+  rig.shake(2s, 25.0)
   rig.hold(2s)
   expect rig.suggestion is none and rig.gestures == []
 
@@ -33,9 +29,9 @@ test "a suggestion goes and comes back, and only a shake after it counts" {
   rig.hold(1s)
   expect rig.tracker.locked_to() == :portrait and rig.suggestion == :landscape_left
 
-  rig.shake_hard(2s)
+  rig.shake(2s, 25.0)
   rig.tracker.set_correction(sensor_s)
-  rig.shake_hard(2s)
+  rig.shake(2s, 25.0)
   expect rig.gestures == [:shake] and rig.turns == []
 }
 
