@@ -55,14 +55,14 @@ test "any sensor within the limits is found, however crooked the poses" (
   expect is_found(Correction { gain, offset }, leans)
 }
 
-test "so is one that's at every limit" (headings: [Tenths; 6]) {
+test "a sensor that's at every limit is found" (headings: [Tenths; 6]) {
   gain = vec3(each(0.8, 1.2), each(0.8, 1.2), each(0.8, 1.2))
   offset = vec3(each(-2.0, 2.0), each(-2.0, 2.0), each(-2.0, 2.0))
   angle: Tenths = each(0, 10)
   expect is_found(Correction { gain, offset }, headings.map(heading => (angle, heading)))
 }
 
-test "one that's just past a limit isn't" (leans: [Lean; 6]) {
+test "a sensor that's just past a limit isn't found" (leans: [Lean; 6]) {
   axis = each(sides[0], sides[1], sides[2])
   (more_gain, offset) = each((0.20001, 0.0), (-0.20001, 0.0), (0.0, 2.0001), (0.0, -2.0001))
   sensor = Correction { gain: vec3(1.0, 1.0, 1.0) + axis * more_gain, offset: axis * offset }

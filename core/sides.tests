@@ -13,7 +13,7 @@ test "a side is taken a second after its first sample, and the first reading sta
   expect sides.readings[Int(side)] == side.direction * 9.0 and sides.complete() is none
 }
 
-test "the mean has to be within 20° of the side" {
+test "a second's mean has to be within 20° of its side" {
   (degrees, left) = each((19.99, 5), (20.01, 6))
   var sides = Sides.new()
   sides.rest(vec3(degrees.to_radians().sin(), 0.0, degrees.to_radians().cos()) * 9.8, 100)
@@ -36,14 +36,14 @@ test "a tremble counts if it stays within 0.5 m/s² of any sample that could be 
   expect sides.remaining().size == left
 }
 
-test "it remembers at most a second, even if the clock is stuck" {
+test "at most a second of samples is remembered, even if the clock is stuck" {
   (elapsed, most) = each((20ms, 50), (0s, 1))
   var sides = Sides.new()
   for _ in 0..1000 { sides.follow(vec3(7.0, 0.0, 7.0), elapsed) }
   expect sides.spells.size == most
 }
 
-// The ticket's rule, as it's worded: the mean of the first still second that's on this side.
+// The rule in NOTES.md, as it's worded: the mean of the first still second that's on this side.
 fn model_reading(samples: [(Duration, Vector)], side: Side) -> Vector? {
   for start, (began, first) in samples {
     size = 1 + try samples[start..].find_where(((at, _)) => at - began >= 1s)
@@ -64,7 +64,7 @@ type Wait = Int where 1 <= it <= 10
 // The device is held on a side, or about 20° from it, and wanders there.
 data Stay { side: Side, is_crooked: Bool, steps: List<(Wait, Small, Small)> }
 
-test "it takes the same readings at the same samples as a plain model" (stays: [Stay; 4]) {
+test "the sides get the same readings at the same samples as in a plain model" (stays: [Stay; 4]) {
   var sides = Sides.new(), samples = List<(Duration, Vector)>(), now = 0s
   for stay in stays {
     up = stay.side.direction

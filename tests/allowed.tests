@@ -25,7 +25,7 @@ test "a screen that has to turn takes the way that the device is held" {
   expect rig.tracker.orientation() == :landscape_right
 }
 
-test "on a table, it takes the first in the list" {
+test "on a table, a screen that has to turn takes the first orientation in the list" {
   var rig = Rig(upright(-90.0))
   rig.tracker.allow([:portrait])
   rig.turn_to(Attitude { incline: 0.0, roll: -90.0 })

@@ -2,13 +2,13 @@ import motion { BadCorrection, Correction, Sample, Side }
 import random
 import vectors { vec3 }
 import ./rig {
-  Attitude, Percent, Rate, Rig, any_correction, face_up, is_near, sensor_s, six_sides, upright,
+  Attitude, Percent, Rate, Rig, any_correction, face_up, is_near, skewed_sensor, six_sides, upright,
   wave,
 }
 
 const ones = vec3(1.0, 1.0, 1.0)
 
-fn calibrating(sensor: Correction = sensor_s) -> Rig {
+fn calibrating(sensor: Correction = skewed_sensor) -> Rig {
   var rig = Rig.with_sensor(sensor)
   rig.tracker.start_calibration()
   rig
@@ -22,14 +22,14 @@ fn Rig.has_found(self, sensor: Correction, gain_error: F64, offset_error: F64) -
 }
 
 test "there's no calibration until one is started" {
-  var rig = Rig.with_sensor(sensor_s)
+  var rig = Rig.with_sensor(skewed_sensor)
   rig.rest_on(six_sides)
   rig.tracker.cancel_calibration()
   expect rig.tracker.calibration() == :not_started and rig.tracker.sides_remaining() == []
   expect rig.tracker.correction() == Correction {}
 }
 
-test "resting S on its six sides finds its numbers" {
+test "resting a skewed sensor on its six sides finds its correction" {
   var rig = calibrating()
   rig.tracker.set_touches(each(0, 2))
   for i, pose in six_sides {
@@ -37,18 +37,18 @@ test "resting S on its six sides finds its numbers" {
     rig.rest_on([pose])
   }
 
-  expect rig.has_found(sensor_s, 0.001, 0.001) and rig.tracker.sides_remaining() == []
+  expect rig.has_found(skewed_sensor, 0.001, 0.001) and rig.tracker.sides_remaining() == []
   rig.hold(5s)
   expect is_near(rig.tracker.gravity(), vec3(0.0, 0.0, -9.807), 0.01)
   expect rig.turns == [] and rig.gestures == []
 }
 
-test "so does any order, with crooked poses, noise and a wrong correction in use" (
+test "a calibration works in any order, with crooked poses, noise and a wrong correction in use" (
   rate: Rate,
   seed: u32,
 ) {
   var rig = Rig {
-    ..Rig.with_sensor(sensor_s),
+    ..Rig.with_sensor(skewed_sensor),
     noise: 0.05,
     period: 1s / each(50, rate),
     rng: random.new(seed),
@@ -71,17 +71,17 @@ test "so does any order, with crooked poses, noise and a wrong correction in use
   // Holding the last pose once it's over would turn the screen as usual.
   rig.turn_to(poses[5], 500ms)
   rig.hold(1.1s)
-  expect rig.has_found(sensor_s, 0.005, 0.05) and rig.turns == [] and rig.gestures == []
+  expect rig.has_found(skewed_sensor, 0.005, 0.05) and rig.turns == [] and rig.gestures == []
 }
 
-test "the result can be read at the sixth side, and is in use at once" {
+test "a calibration's result can be read at the sixth side, and is in use at once" {
   var rig = calibrating()
   rig.rest_on(six_sides[1..])
   rig.attitude = face_up
   rig.hold(1s)
   expect rig.tracker.sides_remaining() == [:screen_up] and rig.tracker.correction() == Correction {}
   rig.hold(20ms)
-  expect rig.has_found(sensor_s, 0.001, 0.001)
+  expect rig.has_found(skewed_sensor, 0.001, 0.001)
   gravity = rig.gravity()
   expect is_near(rig.tracker.movement(), vec3(0.0, 0.0, 9.807) - gravity, 0.001)
   expect is_near(gravity, face_up.gravity(), 0.15)
@@ -93,7 +93,7 @@ test "the result can be read at the sixth side, and is in use at once" {
   expect rig.tracker.tilt() is some(tilt) and tilt.right.hypot(tilt.forward) < 0.1
 }
 
-test "numbers that are set straight after the sixth side replace its result" {
+test "a correction that's set straight after the sixth side replaces the calibration's result" {
   var rig = calibrating()
   rig.rest_on(six_sides[1..])
   rig.attitude = face_up
@@ -125,7 +125,7 @@ test "a side isn't taken without a still second on it, and earlier ones stay tak
 
   // It goes back to face up first, or the end of the last step would be part of a still second.
   rig.rest_on(six_sides)
-  expect rig.has_found(sensor_s, 0.001, 0.001)
+  expect rig.has_found(skewed_sensor, 0.001, 0.001)
 }
 
 test "a refused sample, or a gap of just half a second, doesn't delay a side" {
@@ -138,7 +138,7 @@ test "a refused sample, or a gap of just half a second, doesn't delay a side" {
   expect rig.tracker.sides_remaining() == Side.all[1..]
 }
 
-test "starting again discards the sides, and the second that had begun" {
+test "starting a calibration again discards its sides, and the second that had begun" {
   var rig = calibrating()
   rig.rest_on(six_sides[..5])
   rig.tracker.start_calibration()
@@ -146,27 +146,27 @@ test "starting again discards the sides, and the second that had begun" {
   expect rig.tracker.sides_remaining() == Side.all
 }
 
-// S's numbers are in use, and five sides of a sensor whose x gain is 1.3 have been taken.
+// A correction is in use, and five sides of a sensor whose x gain is 1.3 have been taken.
 fn nearly_failed() -> Rig {
   var rig = Rig.with_sensor(Correction { gain: vec3(1.3, 1.0, 1.0) })
-  rig.tracker.set_correction(sensor_s)
+  rig.tracker.set_correction(skewed_sensor)
   rig.tracker.start_calibration()
   rig.rest_on(six_sides[..5])
   expect rig.tracker.sides_remaining() == [:screen_down]
   rig
 }
 
-test "one that fails or is cancelled keeps the old correction" {
+test "a calibration that fails or is cancelled keeps the old correction" {
   outcome = each(motion.Calibration.failed, :cancelled)
   var rig = nearly_failed()
   if outcome == :cancelled { rig.tracker.cancel_calibration() }
   rig.rest_on(six_sides[5..])
   rig.tracker.cancel_calibration()
-  expect rig.tracker.calibration() == outcome and rig.tracker.correction() == sensor_s
+  expect rig.tracker.calibration() == outcome and rig.tracker.correction() == skewed_sensor
   expect rig.tracker.sides_remaining() == []
 }
 
-test "setting a correction cancels it, unless that's refused" {
+test "setting a correction cancels a calibration, unless the correction is refused" {
   var rig = nearly_failed()
   for bad in [
     Correction { gain: ones * 1.21 },
@@ -177,23 +177,23 @@ test "setting a correction cancels it, unless that's refused" {
     expect rig.tracker.sides_remaining() == [:screen_down]
   }
 
-  good = each(sensor_s, Correction { gain: ones * 0.8, offset: ones * 2.0 })
+  good = each(skewed_sensor, Correction { gain: ones * 0.8, offset: ones * 2.0 })
   rig.tracker.set_correction(good)
   rig.rest_on(six_sides[5..])
   expect rig.tracker.calibration() == :cancelled and rig.tracker.correction() == good
 }
 
 test "a neutral pose outlasts a calibration" {
-  var rig = Rig.with_sensor(sensor_s, Attitude { incline: 40.0 })
+  var rig = Rig.with_sensor(skewed_sensor, Attitude { incline: 40.0 })
   rig.hold(1s)
   rig.tracker.set_neutral(rig.gravity())
   rig.tracker.start_calibration()
   rig.rest_on(six_sides + [Attitude { incline: 40.0 }])
-  expect rig.has_found(sensor_s, 0.001, 0.001)
+  expect rig.has_found(skewed_sensor, 0.001, 0.001)
   expect rig.tracker.tilt() is some(tilt) and tilt.right.hypot(tilt.forward) < 0.01
 }
 
-test "an elevator misleads it, as README.md warns" {
+test "an elevator misleads a calibration, as README.md warns" {
   var rig = calibrating(Correction {})
   rig.push(2s, _ => vec3(0.0, 0.0, 1.0))
   rig.rest_on(six_sides[1..])
@@ -228,12 +228,12 @@ fn Rig.restored_tilt(self) -> F64 {
   tilt.right.hypot(tilt.forward)
 }
 
-test "a neutral pose that's saved as it succeeds is restored straight" {
+test "a neutral pose that's saved as a calibration succeeds is restored straight" {
   rig = just_calibrated(Correction { offset: vec3(1.0, -1.0, 0.0) }, six_sides.reversed())
   expect rig.restored_tilt() <= 0.5
 }
 
-test "whatever it finds, and whichever side is last, gravity agrees with it at once" (
+test "gravity agrees at once with whatever a calibration finds, whichever side is last" (
   parts: [Percent; 6],
   seed: u32,
 ) {

@@ -20,7 +20,10 @@ test "a device at 10° that's pushed at 0.3 g isn't turned or lifted" (rate: Rat
   expect rig.turns == [] and rig.gestures == []
 }
 
-test "nor is one at up to 17°, pushed any way at up to 1 g" (rate: Rate, heading: Heading) {
+test "a device at up to 17° that's pushed any way at up to 1 g isn't turned or lifted" (
+  rate: Rate,
+  heading: Heading,
+) {
   incline = each(5.0, 17.0, 163.0)
   g = each(0.15, 0.3, 0.6, 1.0)
   var rig = Rig(Attitude { incline, roll: 90.0 }, rate)
@@ -29,7 +32,10 @@ test "nor is one at up to 17°, pushed any way at up to 1 g" (rate: Rate, headin
   expect rig.turns == [] and rig.gestures == []
 }
 
-test "on a rough road, that holds up to 12° and 0.7 g" (rate: Rate, heading: Heading) {
+test "on a rough road, a device at up to 12° that's pushed at up to 0.7 g isn't turned or lifted" (
+  rate: Rate,
+  heading: Heading,
+) {
   incline = each(0.0, 12.0)
   g = each(0.25, 0.7)
   var rig = Rig(Attitude { incline, roll: 90.0 }, rate)
@@ -39,7 +45,10 @@ test "on a rough road, that holds up to 12° and 0.7 g" (rate: Rate, heading: He
   expect rig.turns == [] and rig.gestures == []
 }
 
-test "with a perfect sensor, it holds right up to 20°" (heading: Heading, percent_of_g: u8) {
+test "with a perfect sensor, a pushed device isn't turned or lifted right up to 20°" (
+  heading: Heading,
+  percent_of_g: u8,
+) {
   gravity = Attitude { incline: 19.99, roll: 90.0 }.gravity()
   push = level_push(19.99, heading, F64(percent_of_g) / 100.0)
   var tracker = Tracker.new()
@@ -81,7 +90,7 @@ test "a locked screen doesn't go back to the user's choice while it lies in a br
   expect rig.turns == []
 }
 
-test "nor does any screen at up to 17° and 0.7 g, however the car bounces from 1 Hz up" (
+test "no screen turns at up to 17° and 0.7 g, however the car bounces from 1 Hz up" (
   rate: Rate,
   heading: Heading,
   force: Percent,

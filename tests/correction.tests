@@ -1,7 +1,7 @@
 import motion { BadCorrection, Correction, Sample, Tracker }
 import vectors { vec3 }
 import ./rig {
-  Attitude, Percent, Rate, Rig, any_correction, face_down, face_up, is_near, sensor_s, upright,
+  Attitude, Percent, Rate, Rig, any_correction, face_down, face_up, is_near, skewed_sensor, upright,
 }
 
 const zero = vec3(0.0, 0.0, 0.0)
@@ -11,10 +11,10 @@ test "at first, gains are 1 and offsets are 0" {
   expect Tracker.new().correction() == Correction { gain: ones, offset: zero }
 }
 
-test "S only notices being raised 30° once it has its numbers" {
+test "a skewed sensor only notices being raised 30° once it's corrected" {
   is_corrected = each(false, true)
-  var rig = Rig.with_sensor(sensor_s)
-  if is_corrected { rig.tracker.set_correction(sensor_s) }
+  var rig = Rig.with_sensor(skewed_sensor)
+  if is_corrected { rig.tracker.set_correction(skewed_sensor) }
   rig.hold(2s)
   rig.attitude.roll = 90.0
   rig.turn_to(Attitude { incline: 30.0, roll: 90.0 }, 500ms)
@@ -36,7 +36,7 @@ test "a sensor that reads 5% low stays put in a braking car once it's corrected"
   expect rig.turns.size == turns and rig.gestures == List.filled(turns, :lift)
 }
 
-test "any sensor with its own numbers does as a perfect one does" (parts: [Percent; 6]) {
+test "any sensor with the right correction does as a perfect one does" (parts: [Percent; 6]) {
   var rigs = [Rig.with_sensor(Correction {}), Rig.with_sensor(any_correction(parts))]
   for edit rig in rigs {
     rig.tracker.set_correction(rig.sensor)
@@ -73,12 +73,12 @@ test "a correction that's outside the limits is refused" {
   )
 
   var tracker = Tracker.new()
-  tracker.set_correction(sensor_s)
+  tracker.set_correction(skewed_sensor)
   expect tracker.set_correction(bad) fails BadCorrection {}
-  expect tracker.correction() == sensor_s
+  expect tracker.correction() == skewed_sensor
 }
 
-test "the ends of the limits are accepted, and a restart keeps them" {
+test "a correction at the ends of the limits is accepted, and a restart keeps it" {
   correction = Correction { gain: ones * each(0.8, 1.2), offset: ones * each(-2.0, 2.0) }
   var tracker = Tracker.new()
   tracker.set_correction(correction)
@@ -93,9 +93,9 @@ test "a sample is refused by its raw value" {
   expect tracker.add(Sample { at: 0s, acceleration: vec3(0.0, 1.1e6, 0.0) }) fails :out_of_range
 }
 
-test "samples still have to come in order after a change" {
+test "samples still have to come in order after a new correction" {
   var rig = Rig(face_up)
-  rig.tracker.set_correction(sensor_s)
+  rig.tracker.set_correction(skewed_sensor)
   expect rig.tracker.add(Sample { at: rig.now - 1ms, acceleration: ones }) fails :out_of_order
 }
 
@@ -122,14 +122,14 @@ test "a still device reads as if it had always had the new correction" (
   }
 }
 
-test "so does one that's swinging" {
-  var changed = Rig.with_sensor(sensor_s)
+test "a swinging device reads as if it had always had the new correction" {
+  var changed = Rig.with_sensor(skewed_sensor)
   var always = copy changed
-  always.tracker.set_correction(sensor_s)
+  always.tracker.set_correction(skewed_sensor)
   duration = 1s + 20ms * each(0..13)
   changed.shake(duration, 7.0)
   always.shake(duration, 7.0)
-  changed.tracker.set_correction(sensor_s)
+  changed.tracker.set_correction(skewed_sensor)
   expect is_near(changed.tracker.movement(), always.tracker.movement() else zero, 1e-6)
 }
 
@@ -143,8 +143,8 @@ test "a correction that keeps changing is no gesture, and no turn" (rate: Rate) 
   expect rig.turns == [] and rig.gestures == []
 }
 
-test "a change makes a turn settle again, but setting the same numbers doesn't" {
-  (correction, turns) = each((sensor_s, 0), (Correction {}, 1))
+test "a new correction makes a turn settle again, but setting the same one doesn't" {
+  (correction, turns) = each((skewed_sensor, 0), (Correction {}, 1))
   var rig = Rig(upright(0.0))
   rig.tracker.set_touches(1)
   rig.turn_to(upright(90.0))
@@ -158,8 +158,8 @@ test "a change makes a turn settle again, but setting the same numbers doesn't" 
   expect rig.turns == [:landscape_left]
 }
 
-test "a change forgets a lift" {
-  (correction, lifts) = each((sensor_s, 0), (Correction {}, 1))
+test "a new correction forgets a lift" {
+  (correction, lifts) = each((skewed_sensor, 0), (Correction {}, 1))
   var rig = Rig(face_up)
   rig.turn_to(Attitude { incline: 60.0 }, each(20ms, 400ms))
   rig.tracker.set_correction(correction)
@@ -167,8 +167,8 @@ test "a change forgets a lift" {
   expect rig.gestures == List.filled(lifts, :lift)
 }
 
-test "a change forgets a flip, though gravity still shows the screen in view" (rate: Rate) {
-  (correction, flips) = each((sensor_s, 0), (Correction {}, 1))
+test "a new correction forgets a flip, though gravity still shows the screen in view" (rate: Rate) {
+  (correction, flips) = each((skewed_sensor, 0), (Correction {}, 1))
   var rig = Rig(face_up, rate)
   rig.turn_to(Attitude { incline: each(90.0, 140.0, 180.0) }, 240ms)
   rig.tracker.set_correction(correction)
@@ -177,9 +177,9 @@ test "a change forgets a flip, though gravity still shows the screen in view" (r
   expect rig.gestures == List.filled(flips, :flip)
 }
 
-test "a flip that begins straight after a change counts" (rate: Rate) {
+test "a flip that begins straight after a new correction counts" (rate: Rate) {
   var rig = Rig(face_up, rate)
-  rig.tracker.set_correction(sensor_s)
+  rig.tracker.set_correction(skewed_sensor)
   rig.turn_to(face_down, 600ms)
   rig.hold(2s)
   expect rig.gestures == [:flip]
@@ -189,7 +189,7 @@ test "a shake is one shake, wherever in it the correction changes" {
   var rig = Rig(upright(0.0))
   before = 20ms * each(0..50)
   rig.shake(before)
-  rig.tracker.set_correction(sensor_s)
+  rig.tracker.set_correction(skewed_sensor)
   rig.shake(1s - before, so_far: before)
   expect rig.gestures == [:shake]
   rig.shake(2s)

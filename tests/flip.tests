@@ -10,7 +10,7 @@ test "turning the device face down is one flip, and doesn't turn the screen" (ra
   expect rig.gestures == [:flip] and rig.turns == []
 }
 
-test "so is putting it face down from the hand, even with a bang" (rate: Rate) {
+test "putting the device face down from the hand is one flip, even with a bang" (rate: Rate) {
   var rig = Rig(each(upright(0.0), Attitude { incline: 45.0 }), rate)
   rig.turn_to(face_down)
   rig.push(20ms, _ => vec3(10.0, 0.0, -60.0))
@@ -25,7 +25,7 @@ test "a device that's vibrating can be flipped" (rate: Rate) {
   expect rig.gestures == [:flip]
 }
 
-test "it takes another look at the screen to flip again" {
+test "a second flip needs another look at the screen" {
   var rig = Rig(face_up)
   for (incline, flips) in [(180.0, 1), (130.0, 1), (180.0, 1), (40.0, 1), (180.0, 2)] {
     rig.turn_to(Attitude { incline })
@@ -34,7 +34,7 @@ test "it takes another look at the screen to flip again" {
   }
 }
 
-test "turning it over and straight back isn't a flip" (rate: Rate) {
+test "turning the device over and straight back isn't a flip" (rate: Rate) {
   var rig = Rig(face_up, rate)
   rig.turn_to(face_down)
   rig.hold(300ms)
@@ -52,7 +52,7 @@ test "lying face down isn't a flip, even when it's bumped or shaken" (rate: Rate
   expect rig.gestures == [:shake]
 }
 
-test "nor is ending up face down long after the screen was in view" {
+test "ending up face down long after the screen was in view isn't a flip" {
   var rig = Rig(upright(0.0))
   rig.turn_to(Attitude { incline: 140.0 })
   rig.hold(5s)
@@ -61,7 +61,7 @@ test "nor is ending up face down long after the screen was in view" {
   expect rig.gestures == []
 }
 
-test "nor is being found face down after a gap" {
+test "being found face down after a gap isn't a flip" {
   var rig = Rig(face_up)
   rig.now += 1h
   rig.attitude = face_down
@@ -105,7 +105,7 @@ test "a screen is in view until it leans forward by 10°" (rate: Rate) {
   expect rig.gestures == List.filled(flips, :flip)
 }
 
-test "putting it face down straight after a long shake is a flip" {
+test "putting the device face down straight after a long shake is a flip" {
   var rig = Rig(upright(0.0))
   rig.shake(2s)
   rig.turn_to(face_down)
@@ -113,7 +113,7 @@ test "putting it face down straight after a long shake is a flip" {
   expect rig.gestures == [:shake, :flip]
 }
 
-test "however it was moved about, it's a flip just when the screen was in view" (
+test "after any shaking, putting the device face down is a flip just when the screen was in view" (
   rate: Rate,
   pace: Percent,
   force: Percent,
@@ -137,7 +137,7 @@ test "however it was moved about, it's a flip just when the screen was in view" 
   expect rig.gestures.count(gesture => gesture == :flip) == flips
 }
 
-test "a shake doesn't bring back a look that was over" {
+test "a shake doesn't bring back a look at the screen that was over" {
   var rig = Rig(upright(0.0))
   rig.turn_to(Attitude { incline: 140.0 })
   rig.hold(1s)

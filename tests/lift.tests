@@ -15,7 +15,7 @@ test "picking the device up to look at it is one lift" (rate: Rate) {
   expect rig.gestures == [:lift]
 }
 
-test "it has to lie still again before the next lift" {
+test "the device has to lie still again before the next lift" {
   var rig = Rig(face_up)
   for (rest, lifts) in [(0s, 1), (500ms, 1), (2s, 2)] {
     rig.turn_to(face_up)
@@ -43,7 +43,7 @@ test "a nudge, a braking car or an elevator isn't a lift" (rate: Rate) {
   expect rig.gestures == []
 }
 
-test "nor is being found upright after a gap" {
+test "being found upright after a gap isn't a lift" {
   var rig = Rig(face_up)
   rig.now += 1h
   rig.attitude = reading_pose
@@ -51,7 +51,7 @@ test "nor is being found upright after a gap" {
   expect rig.gestures == []
 }
 
-test "nor is turning upright long after it was moved" {
+test "turning upright long after the device last lay still isn't a lift" {
   var rig = Rig(face_up)
   rig.push(5s, seconds => vec3(0.0, 0.0, 2.0 * wave(1.0, seconds)))
   rig.turn_to(reading_pose)
@@ -85,7 +85,7 @@ test "a lift begins with a second of lying still" (rate: Rate) {
   expect rig.gestures == List.filled(lifts, :lift)
 }
 
-test "that second counts from when the device was put down" {
+test "a lift's second of rest counts from when the device was put down" {
   (rest, lifts) = each((1.5s, 1), (1.1s, 1), (800ms, 0))
   var rig = Rig.noiseless(upright(0.0))
   rig.turn_to(face_up, 500ms)
@@ -95,7 +95,7 @@ test "that second counts from when the device was put down" {
   expect rig.gestures == List.filled(lifts, :lift)
 }
 
-test "it does so from any pose, at any speed, with a noisy sensor" (
+test "a lift's rest counts from being put down from any pose, at any speed, with a noisy sensor" (
   rate: Rate,
   start: Percent,
   roll: Percent,

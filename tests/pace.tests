@@ -22,12 +22,12 @@ test "a shake along an oval is reported once" {
   expect shaken(rate, hertz, across, up).gestures == [:shake]
 }
 
-test "so is one whose strokes seem too quick or too slow from one sample to the next" {
+test "a shake is reported once, though its samples make some strokes seem too quick or too slow" {
   (rate, hertz) = each((26, 7.5), (30, 8.5), (52, 10.0), (60, 11.0), (25, 1.5))
   expect shaken(rate, hertz, 25.0, 0.0).gestures == [:shake]
 }
 
-test "at 15 Hz it's a rattle, and at 1.2 Hz it's separate moves" {
+test "a rattle at 15 Hz and separate moves at 1.2 Hz aren't shakes" {
   expect shaken(200, each(15.0, 1.2), 25.0, 0.0).gestures == []
 }
 
@@ -61,7 +61,11 @@ test "any even shake is reported once, given 3.3 samples a swing" (
   expect rig.gestures == [:shake]
 }
 
-test "so is a figure of eight, an arc or a lopsided line" (rate: Rate, oval: Oval, pace: Percent) {
+test "a shake along a figure of eight, an arc or a lopsided line is reported once" (
+  rate: Rate,
+  oval: Oval,
+  pace: Percent,
+) {
   hertz = each(1.7, between(1.7, 5.0, pace))
   width = between(0.0, 1.0, oval.width)
   (bend, lead) = each(
@@ -82,7 +86,7 @@ test "so is a figure of eight, an arc or a lopsided line" (rate: Rate, oval: Ova
   expect rig.gestures.count(gesture => gesture == :shake) == 1
 }
 
-test "so is a deep arc that begins across its length" {
+test "a shake along a deep arc that begins across its length is reported once" {
   var rig = Rig(Attitude { incline: 7.2, roll: 43.2 }, 275)
   rig.push(3s, seconds => {
     laps = 4.736 * seconds + 0.98
@@ -92,7 +96,7 @@ test "so is a deep arc that begins across its length" {
   expect rig.gestures == [:shake]
 }
 
-test "so is a slow one whose first strokes seem uneven" {
+test "a slow shake whose first strokes seem uneven is reported once" {
   var rig = Rig(upright(0.0), 175)
   rig.go_round(Oval { force: 18, width: 68, incline: 18, roll: 0, phase: 3 }, 1.5, 3s)
   expect rig.gestures == [:shake]
@@ -109,29 +113,29 @@ test "no rattle of 14 Hz or more is a shake, given five samples a swing" (
   expect rig.gestures == []
 }
 
-test "nor is one whose samples all fall to the side of the way that it began" {
+test "a rattle whose samples all fall to the side of the way that it began isn't a shake" {
   var rig = Rig(upright(0.0), 58)
   rig.go_round(Oval { force: 34, width: 26, incline: 0, roll: 0, phase: 75 }, 14.025, 3s)
   expect rig.gestures == []
 }
 
-test "nor is a weak oval whose width is nearly a stroke" {
+test "a rattle round a weak oval whose width is nearly a stroke isn't a shake" {
   var rig = Rig(upright(0.0), 70)
   rig.go_round(Oval { force: 0, width: 55, incline: 0, roll: 0, phase: 4 }, 14.0, 3s)
   expect rig.gestures == []
 }
 
-test "nor is a straight one at the usual sample rates" {
+test "a straight rattle isn't a shake at the usual sample rates" {
   expect shaken(each(50, 52, 60, 100), each(14.0, 15.0, 20.0), 25.0, 0.0).gestures == []
 }
 
-test "nor are straight moves at 1.25 Hz or less" (rate: Rate, oval: Oval, pace: Percent) {
+test "straight moves at 1.25 Hz or less aren't a shake" (rate: Rate, oval: Oval, pace: Percent) {
   var rig = Rig(upright(0.0), rate)
   rig.go_round(Oval { ..oval, width: 0 }, between(1.25, 0.5, pace), 5s)
   expect not rig.gestures.has(:shake)
 }
 
-test "a circle has the same limits as a line" {
+test "a shake round a circle has the same limits on its pace as one along a line" {
   (hertz, shakes) = each((1.2, 0), (1.5, 1), (12.0, 1), (13.0, 0))
   expect shaken(each(52, 60, 200), hertz, 25.0, 25.0).gestures == List.filled(shakes, :shake)
 }

@@ -48,7 +48,7 @@ pub fn ringing(hertz: F64, decay: F64, seconds: F64, lead: F64 = 0.0) -> F64 {
 }
 
 // A sensor that reads a few percent off.
-pub const sensor_s = Correction { gain: vec3(1.03, 0.97, 1.04), offset: vec3(0.3, -0.2, 0.4) }
+pub const skewed_sensor = Correction { gain: vec3(1.03, 0.97, 1.04), offset: vec3(0.3, -0.2, 0.4) }
 
 // Draws from the whole range of corrections.
 pub fn any_correction(parts: [Percent; 6]) -> Correction {

@@ -13,7 +13,7 @@ test "the screen follows the device all the way round" (rate: Rate) {
   expect rig.turns == [:landscape_left, :upside_down, :landscape_right, :portrait]
 }
 
-test "it turns within 22.5° of the new orientation, and no sooner" (rate: Rate) {
+test "the screen turns within 22.5° of the new orientation, and no sooner" (rate: Rate) {
   expect Rig(upright(65.0), rate).turns == []
   expect Rig(upright(70.0), rate).turns == [:landscape_left]
 }
@@ -44,7 +44,9 @@ test "wobbling around a boundary leaves the screen as it was" (rate: Rate) {
   expect rig.turns == []
 }
 
-test "so does rocking across one, though a device that's held low has less room" (rate: Rate) {
+test "rocking across a boundary doesn't turn the screen, though a low device has less room" (
+  rate: Rate,
+) {
   (incline, degrees) = each((24.0, 8.5), (30.0, 10.0), (45.0, 15.0), (90.0, 21.0))
   hertz = each(0.1, 0.5)
   var rig = Rig(Attitude { incline, roll: 45.0 }, rate)
@@ -58,7 +60,7 @@ test "so does rocking across one, though a device that's held low has less room"
   expect rig.turns == []
 }
 
-test "it stays put on a table, however it's spun" (rate: Rate) {
+test "the screen stays put on a table, however the device is spun" (rate: Rate) {
   incline = each(0.0, 19.0, 161.0, 180.0)
   var rig = Rig(upright(90.0), rate)
   rig.turn_to(Attitude { incline, roll: 90.0 })
@@ -70,21 +72,21 @@ test "it stays put on a table, however it's spun" (rate: Rate) {
   expect rig.turns == [:landscape_left]
 }
 
-test "it stays put when it lies in a braking car" (rate: Rate) {
+test "a level device stays put in a braking car" (rate: Rate) {
   var rig = Rig(face_up, rate)
   rig.push(3s, _ => vec3(7.0, 0.0, 0.0))
   rig.hold(2s)
   expect rig.turns == []
 }
 
-test "even on a rough road" (rate: Rate) {
+test "a level device stays put in a braking car on a rough road" (rate: Rate) {
   var rig = Rig(face_up, rate)
   rig.push(2.5s, seconds => vec3(6.0, 0.0, 1.5 * wave(11.0, seconds)))
   rig.hold(2s)
   expect rig.turns == [] and rig.gestures == []
 }
 
-test "it stays put when it's laid down just as it would have turned" {
+test "the screen stays put when the device is laid down just as it would have turned" {
   var rig = Rig(upright(0.0))
   rig.turn_to(upright(90.0))
   rig.hold(each(0..40) * 20ms)
@@ -93,13 +95,15 @@ test "it stays put when it's laid down just as it would have turned" {
   expect rig.tracker.orientation() == before
 }
 
-test "it stays put in a fall" {
+test "the screen stays put in a fall" {
   var rig = Rig(upright(0.0))
   rig.play(3s, _ => vec3(1.0, 0.0, 0.0))
   expect rig.turns == []
 }
 
-test "it waits until the last finger has lifted, and then some" (rate: Rate) {
+test "the screen waits until the last finger has lifted, and the device has settled again" (
+  rate: Rate,
+) {
   var rig = Rig(upright(0.0), rate)
   rig.tracker.set_touches(2)
   rig.turn_to(upright(90.0))
@@ -112,7 +116,7 @@ test "it waits until the last finger has lifted, and then some" (rate: Rate) {
   expect rig.turns == [:landscape_left]
 }
 
-test "taps that fall between two samples hold the screen too" {
+test "taps that fall between two samples hold the screen" {
   var rig = Rig(upright(0.0))
   rig.turn_to(upright(90.0))
   for _ in 0..10 {

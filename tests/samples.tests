@@ -8,7 +8,7 @@ test "nothing is known before the first sample" {
   expect Tracker.new().gravity() is none and Tracker.new().movement() is none
 }
 
-test "after a turn, it's all gravity again" (rate: Rate) {
+test "a second after a turn, the sample is all gravity again" (rate: Rate) {
   var rig = Rig(face_up, rate)
   rig.turn_to(upright(0.0))
   rig.hold(1s)

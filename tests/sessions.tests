@@ -2,7 +2,7 @@
 
 import motion { Orientation, Sample, Tracker }
 import vectors { vec3 }
-import ./rig { Attitude, Rate, Rig, face_up, sensor_s, upright }
+import ./rig { Attitude, Rate, Rig, face_up, skewed_sensor, upright }
 
 type Eighths = Int where 0 <= it <= 7
 
@@ -107,7 +107,7 @@ test "whatever is done during a calibration, there's no turn, suggestion or gest
   if each(false, true) {
     rig.tracker.cancel_calibration()
   } else {
-    rig.tracker.set_correction(sensor_s)
+    rig.tracker.set_correction(skewed_sensor)
   }
 
   rig.hold(4s)
@@ -131,7 +131,7 @@ test "turns and gestures are noticed from samples that are unevenly spaced" (rat
   expect rig.gestures == [:lift, :shake, :flip] and rig.turns == [:landscape_left]
 }
 
-test "no sample spoils the numbers" (samples: List<(Duration, F64, F64, F64)>) {
+test "no sample puts gravity or tilt out of range" (samples: List<(Duration, F64, F64, F64)>) {
   var tracker = Tracker.new()
   for (at, x, y, z) in samples {
     _ = tracker.add(Sample { at, acceleration: vec3(x, y, z) }) catch _ { continue }
@@ -140,7 +140,7 @@ test "no sample spoils the numbers" (samples: List<(Duration, F64, F64, F64)>) {
   }
 }
 
-test "nor do the extremes of time and acceleration" {
+test "the extremes of time and acceleration are no gesture or turn, and leave gravity in range" {
   var tracker = Tracker.new()
   extreme = each(motion.max_acceleration, 1e-320, 0.0)
   for at in [Duration.from_ms(Int.min_value()), 0s, 1us, 500ms, Duration.from_ms(Int.max_value())] {

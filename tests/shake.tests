@@ -22,7 +22,7 @@ test "a shake is reported once, whatever its pace, strength and direction" (rate
   expect rig.gestures == [:shake] and rig.turns == [] and not rig.tracker.is_shaking()
 }
 
-test "shaking in circles counts" (rate: Rate) {
+test "shaking in circles is a shake" (rate: Rate) {
   var rig = Rig(upright(0.0), rate)
   rig.push(2s, seconds => vec3(wave(4.0, seconds), wave(4.0, seconds + 0.0625), 0.0) * 18.0)
   expect rig.gestures == [:shake]
@@ -59,7 +59,7 @@ test "a shake that loses some samples is still one" {
   expect rig.gestures == [:shake]
 }
 
-test "it's one shake wherever in a stroke the samples are lost, and holds the screen" {
+test "a shake is still one, and holds the screen, wherever in a stroke the samples are lost" {
   var rig = Rig(upright(0.0))
   rig.attitude = upright(90.0)
   before = 1s + each(0..13) * 20ms
@@ -90,7 +90,7 @@ test "shakes with a rest between them are each reported" (rate: Rate) {
   expect rig.gestures == [:shake, :shake, :shake]
 }
 
-test "a single bump never counts, however hard or long" (rate: Rate) {
+test "a single bump is never a shake, however hard or long" (rate: Rate) {
   strength = each(15.0, 60.0, 5000.0)
   direction = each(directions)
   var rig = Rig(face_up, rate)
@@ -99,7 +99,7 @@ test "a single bump never counts, however hard or long" (rate: Rate) {
   expect rig.gestures == [] and rig.turns == []
 }
 
-test "nor does a bump that rings" (rate: Rate) {
+test "a bump that rings isn't a shake or a turn" (rate: Rate) {
   hertz = each(4.0, 8.0, 15.0, 47.0)
   (strength, decay) = each((40.0, 0.3), (150.0, 0.25), (1000.0, 0.1))
   var rig = Rig(upright(0.0), rate)
@@ -107,14 +107,14 @@ test "nor does a bump that rings" (rate: Rate) {
   expect rig.gestures == [] and rig.turns == []
 }
 
-test "nor does one that rings at 8 Hz with a decay of up to 0.8 s" {
+test "a bump that rings at 8 Hz with a decay of up to 0.8 s isn't a shake" {
   decay = each(0.4, 0.6, 0.8)
   var rig = Rig(upright(0.0), 100)
   rig.push(5s, seconds => vec3(40.0 * ringing(8.0, decay, seconds), 0.0, 0.0))
   expect rig.gestures == [] and rig.turns == []
 }
 
-test "nor does any with a decay of up to 0.5 s, at four or more samples a swing" (
+test "no ringing with a decay of up to 0.5 s is a shake, at four or more samples a swing" (
   rate: Rate,
   pace: Percent,
   force: Percent,
@@ -129,7 +129,7 @@ test "nor does any with a decay of up to 0.5 s, at four or more samples a swing"
   expect not rig.gestures.has(:shake)
 }
 
-test "nor does a knock on a mount that rings at two pitches" {
+test "a knock on a mount that rings at two pitches isn't a shake" {
   var rig = Rig.noiseless(upright(0.0), each(100, 200, 400))
   rig.push(4s, seconds => {
     a = 50.0 * ringing(9.0, 0.5, seconds)
@@ -140,7 +140,7 @@ test "nor does a knock on a mount that rings at two pitches" {
   expect rig.gestures == []
 }
 
-test "nor does a drop that bounces" (rate: Rate) {
+test "a drop that bounces isn't a gesture or a turn" (rate: Rate) {
   var rig = Rig(face_up, rate)
   for fall in [450ms, 250ms, 140ms, 80ms, 40ms] {
     rig.play(fall, _ => vec3(0.0, 0.0, 0.0))
@@ -151,7 +151,7 @@ test "nor does a drop that bounces" (rate: Rate) {
   expect rig.gestures == [] and rig.turns == []
 }
 
-test "nor do separate bumps, or an engine's rattle" {
+test "separate bumps and an engine's rattle aren't shakes" {
   var rig = Rig(face_up, 200)
   for strength in [30.0, -30.0, 30.0, -30.0, 30.0, -30.0] {
     rig.push(30ms, _ => vec3(strength, 0.0, 0.0))
@@ -201,7 +201,7 @@ test "a shake is four strokes of 12 m/s² over 0.4 s, from 40 to 350 ms apart" {
   expect rig.gestures == List.filled(shakes, :shake)
 }
 
-test "the strokes between the first and the last have to last 0.2 s" {
+test "a shake's strokes between the first and the last have to last 0.2 s" {
   (middle, shakes) = each((195ms, 0), (200ms, 1))
   var rig = Rig(upright(0.0), 200)
   rig.jab(2)
@@ -242,7 +242,7 @@ test "a shake of a second counts, though it swells and fades or tires" (rate: Ra
   expect swelling.gestures == [:shake] and tiring.gestures == [:shake]
 }
 
-test "the last stroke needs 70% of the strength of those before it" {
+test "a shake's last stroke needs 70% of the strength of those before it" {
   (last, shakes) = each((26.5, 0), (29.5, 1))
   var rig = Rig(upright(0.0), 200)
   for strength in [20.0, -40.0, 20.0, -last] {
@@ -260,7 +260,7 @@ test "a shake that follows a much harder knock counts within about a second" (ra
   expect rig.gestures == [:shake]
 }
 
-test "the knock is remembered for 0.9 s, even across a rattle" (delay: Percent) {
+test "a hard knock holds off a weaker shake for 0.9 s, even across a rattle" (delay: Percent) {
   var rig = Rig(upright(0.0), 200)
   rig.hold(3ms * delay)
   rig.jab(1, 60.0)

@@ -1,7 +1,7 @@
 import motion { BadNeutral, Correction, Sample, Tracker, Vector }
 import vectors { vec3 }
 import ./rig {
-  Attitude, Percent, Rig, any_correction, face_down, face_up, has_tilt, sensor_s, upright,
+  Attitude, Percent, Rig, any_correction, face_down, face_up, has_tilt, skewed_sensor, upright,
 }
 
 type Degrees = Int where -180 <= it <= 180
@@ -55,7 +55,7 @@ test "the size of a tilt is the angle between the poses" (angles: [Degrees; 4]) 
   }
 }
 
-test "the way it's held now can be the neutral pose" {
+test "the way that the device is held now can be the neutral pose" {
   var rig = Rig(Attitude { incline: 40.0 })
   rig.tracker.set_neutral(rig.gravity())
   expect has_tilt(rig.tracker, 0.0, 0.0)
@@ -93,22 +93,22 @@ test "a neutral pose that's rolled only counts as lying on your side once it's n
   expect has_tilt(sideways, 20.0, 0.0)
 }
 
-test "S lying face up is tilted 1.9° until it has its numbers" {
-  var rig = Rig.with_sensor(sensor_s)
+test "a skewed sensor that lies face up is tilted 1.9° until it's corrected" {
+  var rig = Rig.with_sensor(skewed_sensor)
   rig.hold(1s)
   expect rig.tracker.tilt() is some(tilt) and tilt.right.hypot(tilt.forward).is_near(1.9, 0.05)
-  rig.tracker.set_correction(sensor_s)
+  rig.tracker.set_correction(skewed_sensor)
   expect has_tilt(rig.tracker, 0.0, 0.0)
   rig.hold(1s)
   expect has_tilt(rig.tracker, 0.0, 0.0)
 }
 
-test "S stays in its neutral pose when its numbers move gravity by 4.6°" {
-  var rig = Rig.with_sensor(sensor_s, Attitude { incline: 40.0 })
+test "a skewed sensor stays in its neutral pose when its correction moves gravity by 4.6°" {
+  var rig = Rig.with_sensor(skewed_sensor, Attitude { incline: 40.0 })
   rig.hold(1s)
   before = rig.gravity()
   rig.tracker.set_neutral(before)
-  rig.tracker.set_correction(sensor_s)
+  rig.tracker.set_correction(skewed_sensor)
   rig.hold(1s)
   expect has_tilt(rig.tracker, 0.0, 0.0)
   after = rig.gravity()
@@ -135,7 +135,7 @@ test "a neutral pose outlasts any corrections, right or wrong" (
   }
 }
 
-test "one that was saved with no correction outlasts getting the right one" (
+test "a neutral pose that was saved with no correction outlasts getting the right one" (
   parts: [Percent; 6],
   incline: Degrees,
   roll: Degrees,

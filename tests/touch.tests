@@ -13,7 +13,7 @@ test "a finger on the screen hides no gesture, and nor does the lock" (rate: Rat
   expect rig.gestures == [:lift, :shake, :flip]
 }
 
-test "nor does a tap in the middle of one" {
+test "a tap in the middle of a gesture doesn't hide it" {
   var rig = Rig(face_up)
   for attitude in [Attitude { incline: 50.0 }, face_down] {
     rig.turn_to(attitude)

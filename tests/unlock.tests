@@ -3,7 +3,7 @@
 import motion { Correction, Gesture, Orientation }
 import vectors { vec3 }
 import ./rig {
-  Attitude, Percent, Rate, Rig, between, has_tilt, is_near, locked_and_twisted, sensor_s, wave,
+  Attitude, Percent, Rate, Rig, between, has_tilt, is_near, locked_and_twisted, skewed_sensor, wave,
 }
 
 test "unlocking takes the suggestion before the next sample, and tilt follows" {
@@ -16,7 +16,7 @@ test "unlocking takes the suggestion before the next sample, and tilt follows" {
   expect rig.turns == [:landscape_left] and rig.gestures == []
 }
 
-test "it does so with a relaxed grip, and later turns are as usual" {
+test "unlocking takes the suggestion with a relaxed grip, and later turns are as usual" {
   var rig = locked_and_twisted([90.0, 55.0])
   expect is_near(rig.tracker.gravity(), vec3(6.957, 4.871, 4.903), 0.01)
   expect rig.suggestion == :landscape_left
@@ -33,7 +33,7 @@ test "it does so with a relaxed grip, and later turns are as usual" {
   expect rig.turns == [:landscape_left, :portrait] and rig.tracker.locked_to() is none
 }
 
-test "with nothing suggested, the screen stays put" {
+test "unlocking with nothing suggested leaves the screen as it is" {
   var rig = locked_and_twisted([55.0])
   expect rig.suggestion is none
   rig.unlock()
@@ -41,7 +41,7 @@ test "with nothing suggested, the screen stays put" {
   expect rig.turns == [] and rig.tracker.locked_to() is none
 }
 
-test "a suggestion that the screen no longer allows isn't taken" {
+test "unlocking doesn't take a suggestion that the screen no longer allows" {
   var rig = locked_and_twisted([90.0])
   rig.tracker.allow([:portrait, :landscape_right])
   expect rig.tracker.suggestion() is none
@@ -50,7 +50,7 @@ test "a suggestion that the screen no longer allows isn't taken" {
   expect rig.turns == [] and rig.tracker.orientation() == :portrait
 }
 
-test "only the latest suggestion is taken" {
+test "unlocking only takes the latest suggestion" {
   var rig = locked_and_twisted([90.0, 180.0])
   expect rig.suggestion == :upside_down
   rig.unlock()
@@ -59,7 +59,7 @@ test "only the latest suggestion is taken" {
   expect rig.turns == [:upside_down]
 }
 
-test "locking again straight away keeps the new orientation" {
+test "locking straight after unlocking keeps the new orientation" {
   var rig = locked_and_twisted([90.0])
   rig.unlock()
   rig.tracker.lock()
@@ -68,7 +68,7 @@ test "locking again straight away keeps the new orientation" {
   expect rig.turns == [:landscape_left] and rig.suggestion == :portrait
 }
 
-test "a suggestion that was withdrawn on a table isn't taken" {
+test "unlocking doesn't take a suggestion that was withdrawn on a table" {
   var rig = locked_and_twisted([90.0, 55.0])
   rig.rest_on([Attitude { incline: 0.0, roll: 55.0 }, Attitude { incline: 60.0, roll: 55.0 }])
   rig.unlock()
@@ -76,7 +76,7 @@ test "a suggestion that was withdrawn on a table isn't taken" {
   expect rig.turns == []
 }
 
-test "nor is one that a calibration withdrew" {
+test "unlocking doesn't take a suggestion that a calibration withdrew" {
   var rig = locked_and_twisted([90.0, 55.0])
   rig.tracker.start_calibration()
   rig.hold(each(0s, 1s))
@@ -87,7 +87,7 @@ test "nor is one that a calibration withdrew" {
   expect rig.turns == [] and rig.tracker.locked_to() is none
 }
 
-test "a tap that has ended doesn't delay the turn" {
+test "a tap that has ended doesn't delay unlocking's turn" {
   var rig = locked_and_twisted([90.0, 55.0])
   rig.tracker.set_touches(1)
   rig.hold(100ms)
@@ -96,9 +96,9 @@ test "a tap that has ended doesn't delay the turn" {
   expect rig.turns == [:landscape_left]
 }
 
-test "nor does a new correction" {
+test "a new correction doesn't delay unlocking's turn" {
   var rig = locked_and_twisted([90.0, 55.0])
-  rig.tracker.set_correction(sensor_s)
+  rig.tracker.set_correction(skewed_sensor)
   rig.hold(each(0s, 20ms, 100ms))
   rig.unlock()
   expect rig.turns == [:landscape_left]
@@ -147,7 +147,7 @@ test "unlocking doesn't turn the screen while the device is flat, shaken or touc
   expect rig.turns == [] and rig.tracker.locked_to() is none and rig.tracker.suggestion() is none
 }
 
-test "the turn comes once it's free, with the grip still relaxed" {
+test "a waiting turn comes once the screen is free, with the grip still relaxed" {
   var rig = hindered(each(Hindrance.all))
   rig.unlock()
   rig.tracker.set_touches(0)
@@ -167,7 +167,7 @@ fn unlocked_by_a_finger() -> Rig {
   rig
 }
 
-test "it comes at the first sample after the finger lifts, and unlocking again does nothing" {
+test "a waiting turn comes at the first sample after a touch, and unlocking again does nothing" {
   var rig = unlocked_by_a_finger()
   rig.hold(each(0s, 5s))
   rig.tracker.set_touches(0)
@@ -177,7 +177,7 @@ test "it comes at the first sample after the finger lifts, and unlocking again d
   expect rig.turns == [:landscape_left]
 }
 
-test "it waits through a shake and a calibration" {
+test "a waiting turn outlasts a shake and a calibration" {
   var rig = unlocked_by_a_finger()
   rig.tracker.set_touches(0)
   rig.shake(2s)
@@ -189,7 +189,7 @@ test "it waits through a shake and a calibration" {
   expect rig.turns == [:landscape_left]
 }
 
-test "it gives way to another orientation, without turning there and back" {
+test "a waiting turn gives way to another orientation, without turning there and back" {
   var rig = unlocked_by_a_finger()
   (roll, turns) = each<(F64, List<Orientation>)>((0.0, []), (180.0, [:upside_down]))
   rig.rest_on([Attitude { incline: each(0.0, 60.0), roll }])
@@ -199,7 +199,7 @@ test "it gives way to another orientation, without turning there and back" {
   expect rig.turns == turns
 }
 
-test "but not to one that the screen doesn't allow" {
+test "a waiting turn doesn't give way to an orientation that the screen doesn't allow" {
   var rig = unlocked_by_a_finger()
   rig.tracker.allow([:portrait, :landscape_left])
   rig.twist([180.0])
@@ -208,7 +208,7 @@ test "but not to one that the screen doesn't allow" {
   expect rig.turns == [:landscape_left]
 }
 
-test "it's dropped if a new screen forbids it" {
+test "a waiting turn is dropped if a new screen forbids it" {
   var rig = unlocked_by_a_finger()
   rig.tracker.allow([:portrait, :landscape_right])
   if each(false, true) { rig.tracker.allow(Orientation.all) }
@@ -217,7 +217,7 @@ test "it's dropped if a new screen forbids it" {
   expect rig.turns == []
 }
 
-test "locking before it comes keeps the screen as it is, and the suggestion is back" {
+test "locking drops a waiting turn, and the suggestion is back" {
   var rig = unlocked_by_a_finger()
   rig.tracker.lock()
   rig.tracker.set_touches(0)
@@ -246,7 +246,7 @@ test "unlocking in the middle of a shake or a flip neither hides nor repeats it"
   expect rig.gestures == [:shake, :flip]
 }
 
-test "a turn that's waiting is dropped when the device is laid flat" {
+test "a waiting turn is dropped when the device is laid flat" {
   var rig = locked_and_twisted([90.0])
   rig.tracker.set_touches(1)
   rig.unlock()
@@ -259,7 +259,7 @@ test "a turn that's waiting is dropped when the device is laid flat" {
   expect rig.turns == [] and rig.gestures == [:lift]
 }
 
-test "unlocking doesn't take an offer that the device has turned far away from" {
+test "unlocking doesn't take a suggestion that the device has turned far away from" {
   var rig = locked_and_twisted([90.0])
   rig.turn_to(Attitude { incline: 60.0, roll: -45.0 }, 500ms)
   rig.hold(5s)
@@ -269,7 +269,7 @@ test "unlocking doesn't take an offer that the device has turned far away from" 
   expect rig.turns == []
 }
 
-test "nor one that it turned back from under a finger" {
+test "unlocking doesn't take a suggestion that the device turned back from under a finger" {
   var rig = locked_and_twisted([90.0])
   rig.tracker.set_touches(1)
   rig.twist([0.0])
@@ -280,13 +280,13 @@ test "nor one that it turned back from under a finger" {
   expect rig.turns == []
 }
 
-test "it still takes one that the device has only relaxed from" {
+test "unlocking takes a suggestion that the grip has relaxed from by 60°" {
   var rig = locked_and_twisted([90.0, 30.0])
   rig.unlock()
   expect rig.turns == [:landscape_left]
 }
 
-test "a shake that throws gravity flat doesn't drop the turn" {
+test "a shake that throws gravity flat doesn't drop a waiting turn" {
   var rig = locked_and_twisted([90.0])
   rig.rest_on([Attitude { incline: 45.0, roll: 90.0 }])
   rig.tracker.set_touches(1)
@@ -301,7 +301,7 @@ test "a shake that throws gravity flat doesn't drop the turn" {
   expect rig.turns == [:landscape_left] and rig.gestures == [:shake]
 }
 
-test "nor does any other in a hand that holds it at 30° or more" (
+test "no shake drops a waiting turn if the device is held 30° or more from level" (
   rate: Rate,
   raised: Percent,
   force: Percent,
@@ -320,7 +320,7 @@ test "nor does any other in a hand that holds it at 30° or more" (
 
 type Landing = gentle | hard | calibrating | sparse
 
-test "lying flat drops it, however briefly, and whatever else is going on" {
+test "lying flat drops a waiting turn, however briefly, and whatever else is going on" {
   var rig = unlocked_by_a_finger()
   landing = each(Landing.all)
   if landing == :calibrating { rig.tracker.start_calibration() }
@@ -335,7 +335,7 @@ test "lying flat drops it, however briefly, and whatever else is going on" {
   expect rig.turns == []
 }
 
-test "it waits while the device is twisted over 112.5° away, and comes if it's brought back" {
+test "a turn waits while the device is twisted over 112.5° away, and comes if it's brought back" {
   // Neither of the orientations beside landscape left is allowed.
   (roll, is_too_far) = each((-21.0, false), (-24.0, true), (201.0, false), (204.0, true))
   var rig = Rig.noiseless(Attitude { incline: 60.0, roll: 270.0 })

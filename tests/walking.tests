@@ -38,14 +38,16 @@ test "walking is no gesture and no turn, however the device is carried" (rate: R
   expect rig.gestures == [] and rig.turns == []
 }
 
-test "nor is a pocket or a jog" (rate: Rate) {
+test "a pocket or a jog is no gesture, and doesn't turn the screen from how it's carried" (
+  rate: Rate,
+) {
   var rig = Rig(upright(180.0), rate)
   rig.walk(each(in_pocket, jog), 20s)
   rig.hold(2s)
   expect rig.gestures == [] and rig.turns == [:upside_down]
 }
 
-test "nor is any way of carrying it, with samples that are evenly spaced or not" (
+test "a walk in any pose is no gesture and at most one turn, with even or uneven samples" (
   rate: Rate,
   incline: u8,
   roll: u8,
@@ -62,7 +64,7 @@ test "nor is any way of carrying it, with samples that are evenly spaced or not"
   if attitude.incline <= 20.0 or attitude.incline >= 160.0 { expect rig.turns == [] }
 }
 
-test "nor is any gait that swings it by up to 25°, from any pose" (
+test "a gait that swings the device by up to 25° is no gesture and at most one turn" (
   rate: Rate,
   pace: Percent,
   bounce: Percent,
@@ -125,7 +127,7 @@ test "picking the device up and walking off is a lift" (rate: Rate) {
   expect rig.gestures == [:lift]
 }
 
-test "raising a device that's being carried flat isn't" (rate: Rate) {
+test "raising a device that's being carried flat isn't a lift" (rate: Rate) {
   var rig = Rig(face_up, rate)
   rig.walk(each(stroll, walk, hurry), 5s)
   rig.turn_to(Attitude { incline: 50.0 })
@@ -133,7 +135,7 @@ test "raising a device that's being carried flat isn't" (rate: Rate) {
   expect rig.gestures == []
 }
 
-test "nor is walking off with a bag that it was lying in" {
+test "walking off with a bag that the device was lying in isn't a lift" {
   var rig = Rig(Attitude { incline: 15.0 })
   rig.walk(each(in_pocket, Gait { ..walk, swing: 25.0 }), 5s)
   expect rig.gestures == []
@@ -149,7 +151,7 @@ test "one bump between two heavy steps isn't a shake" {
   expect rig.gestures == []
 }
 
-test "nor is a slanted one that the next two steps seem to carry on" {
+test "a slanted bump that the next two steps seem to carry on isn't a shake" {
   var rig = Rig(upright(0.0), 120)
   start = 0.6 + 0.9 / jog.steps_per_second
   rig.play(2s, seconds => {
@@ -160,7 +162,7 @@ test "nor is a slanted one that the next two steps seem to carry on" {
   expect rig.gestures == []
 }
 
-test "nor is any bump of up to 0.2 s, wherever in a stride it comes" (
+test "no bump of up to 0.2 s is a shake, wherever in a stride it comes" (
   rate: Rate,
   force: Percent,
   pace: Percent,

@@ -2,18 +2,18 @@
 
 import motion { Correction, Orientation }
 import vectors { vec3 }
-import ./rig { Attitude, Rate, Rig, face_down, face_up, sensor_s, six_sides, upright }
+import ./rig { Attitude, Rate, Rig, face_down, face_up, skewed_sensor, six_sides, upright }
 
 // Ends a calibration in each way that the caller can.
 fn Rig.stop(edit self) {
-  match each<Correction?>(none, Correction {}, sensor_s) {
+  match each<Correction?>(none, Correction {}, skewed_sensor) {
     some(correction) => @tracker.set_correction(correction)
     none => @tracker.cancel_calibration()
   }
 }
 
-test "a suggestion goes and comes back, and only a shake after it counts" {
-  var rig = Rig.with_sensor(sensor_s, Attitude { incline: 60.0, roll: 90.0 })
+test "a suggestion comes back after a calibration, and only a shake after that counts" {
+  var rig = Rig.with_sensor(skewed_sensor, Attitude { incline: 60.0, roll: 90.0 })
   rig.tracker.lock()
   rig.hold(1s)
   expect rig.suggestion == :landscape_left
@@ -30,12 +30,12 @@ test "a suggestion goes and comes back, and only a shake after it counts" {
   expect rig.tracker.locked_to() == :portrait and rig.suggestion == :landscape_left
 
   rig.shake(2s, 25.0)
-  rig.tracker.set_correction(sensor_s)
+  rig.tracker.set_correction(skewed_sensor)
   rig.shake(2s, 25.0)
   expect rig.gestures == [:shake] and rig.turns == []
 }
 
-test "cancelling when none is running forgets nothing" {
+test "cancelling when no calibration is running forgets nothing" {
   var rig = Rig(face_up)
   rig.turn_to(face_down)
   rig.tracker.cancel_calibration()
@@ -43,7 +43,7 @@ test "cancelling when none is running forgets nothing" {
   expect rig.gestures == [:flip]
 }
 
-test "tilt, the lock and the allowed orientations work as usual" {
+test "tilt, the lock and the allowed orientations work as usual during a calibration" {
   var rig = Rig(face_up)
   rig.tracker.start_calibration()
   rig.turn_to(upright(90.0))
@@ -68,7 +68,7 @@ test "a locked screen doesn't go back to the user's choice until a calibration i
   expect rig.turns == [:portrait]
 }
 
-test "a pose has to settle again after it" {
+test "a pose has to settle again after a calibration" {
   var rig = Rig(upright(0.0))
   rig.tracker.start_calibration()
   rig.turn_to(upright(90.0))
@@ -96,7 +96,7 @@ test "the sixth side doesn't turn the screen or count as a rest, whatever the ou
   expect rig.gestures == [] and rig.turns == [:landscape_left]
 }
 
-test "a flip or a lift that it overlaps doesn't count" {
+test "a flip or a lift that overlaps a calibration doesn't count" {
   var rig = Rig(face_up, each(25, 50, 137, 400))
   rig.tracker.start_calibration()
   rig.hold(each(0s, 2s))
@@ -108,7 +108,7 @@ test "a flip or a lift that it overlaps doesn't count" {
   expect rig.gestures == []
 }
 
-test "every gesture counts again after it" (rate: Rate) {
+test "every gesture counts again after a calibration" (rate: Rate) {
   var rig = Rig(face_up, rate)
   rig.tracker.start_calibration()
   rig.stop()
@@ -121,7 +121,7 @@ test "every gesture counts again after it" (rate: Rate) {
   expect rig.gestures == [:lift, :shake, :flip]
 }
 
-test "a shake that outlasts it is only reported for the strokes that come after" {
+test "a shake that outlasts a calibration is only reported for the strokes that come after" {
   (after, shakes) = each((380ms, 0), (2s, 1))
   var rig = Rig(upright(0.0))
   rig.shake(each(0s, 250ms))
@@ -133,7 +133,7 @@ test "a shake that outlasts it is only reported for the strokes that come after"
   expect rig.gestures == List.filled(shakes, :shake) and rig.turns == []
 }
 
-test "a shake that was reported before it is only reported again if it ended" {
+test "a shake that was reported before a calibration is only reported again if it ended" {
   (pause, shakes) = each((0s, 1), (1s, 2))
   var rig = Rig(upright(0.0))
   rig.shake(1s)
@@ -146,7 +146,7 @@ test "a shake that was reported before it is only reported again if it ended" {
   expect rig.gestures == List.filled(shakes, :shake)
 }
 
-test "a knock at its very end still holds the screen" {
+test "a knock at the very end of a calibration still holds the screen" {
   var rig = Rig(upright(90.0))
   rig.force_off_locked_choice()
   rig.tracker.start_calibration()
