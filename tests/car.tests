@@ -13,6 +13,20 @@ fn level_push(incline: F64, heading: Heading, g: F64) -> Vector {
   (toward_edge * angle.cos() + vec3(0.0, 9.81, 0.0) * angle.sin()) * g
 }
 
+test "a level device stays put in a braking car" (rate: Rate) {
+  var rig = Rig(face_up, rate)
+  rig.push(3s, _ => vec3(7.0, 0.0, 0.0))
+  rig.hold(2s)
+  expect rig.turns == []
+}
+
+test "a level device stays put in a braking car on a rough road" (rate: Rate) {
+  var rig = Rig(face_up, rate)
+  rig.push(2.5s, seconds => vec3(6.0, 0.0, 1.5 * wave(11.0, seconds)))
+  rig.hold(2s)
+  expect rig.turns == [] and rig.gestures == []
+}
+
 test "a device at 10° that's pushed at 0.3 g isn't turned or lifted" (rate: Rate) {
   var rig = Rig(Attitude { incline: 10.0, roll: 90.0 }, rate)
   rig.push(3s, _ => level_push(10.0, 0, 0.3))

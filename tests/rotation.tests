@@ -72,20 +72,6 @@ test "the screen stays put on a table, however the device is spun" (rate: Rate) 
   expect rig.turns == [:landscape_left]
 }
 
-test "a level device stays put in a braking car" (rate: Rate) {
-  var rig = Rig(face_up, rate)
-  rig.push(3s, _ => vec3(7.0, 0.0, 0.0))
-  rig.hold(2s)
-  expect rig.turns == []
-}
-
-test "a level device stays put in a braking car on a rough road" (rate: Rate) {
-  var rig = Rig(face_up, rate)
-  rig.push(2.5s, seconds => vec3(6.0, 0.0, 1.5 * wave(11.0, seconds)))
-  rig.hold(2s)
-  expect rig.turns == [] and rig.gestures == []
-}
-
 test "the screen stays put when the device is laid down just as it would have turned" {
   var rig = Rig(upright(0.0))
   rig.turn_to(upright(90.0))

@@ -1,10 +1,12 @@
-// Unlocking takes the suggestion.
+// What unlocking does with a suggestion.
 
 import motion { Correction, Gesture, Orientation }
 import vectors { vec3 }
 import ./rig {
   Attitude, Percent, Rate, Rig, between, has_tilt, is_near, locked_and_twisted, skewed_sensor, wave,
 }
+
+// Unlocking takes the suggestion at once.
 
 test "unlocking takes the suggestion before the next sample, and tilt follows" {
   var rig = locked_and_twisted([90.0])
@@ -33,6 +35,68 @@ test "unlocking takes the suggestion with a relaxed grip, and later turns are as
   expect rig.turns == [:landscape_left, :portrait] and rig.tracker.locked_to() is none
 }
 
+test "unlocking takes a suggestion that the grip has relaxed from by 60°" {
+  var rig = locked_and_twisted([90.0, 30.0])
+  rig.unlock()
+  expect rig.turns == [:landscape_left]
+}
+
+test "unlocking only takes the latest suggestion" {
+  var rig = locked_and_twisted([90.0, 180.0])
+  expect rig.suggestion == :upside_down
+  rig.unlock()
+  expect rig.turns == [:upside_down]
+  rig.hold(5s)
+  expect rig.turns == [:upside_down]
+}
+
+test "a tap that has ended doesn't delay unlocking's turn" {
+  var rig = locked_and_twisted([90.0, 55.0])
+  rig.tracker.set_touches(1)
+  rig.hold(100ms)
+  rig.tracker.set_touches(0)
+  rig.unlock()
+  expect rig.turns == [:landscape_left]
+}
+
+test "a new correction doesn't delay unlocking's turn" {
+  var rig = locked_and_twisted([90.0, 55.0])
+  rig.tracker.set_correction(skewed_sensor)
+  rig.hold(each(0s, 20ms, 100ms))
+  rig.unlock()
+  expect rig.turns == [:landscape_left]
+}
+
+test "locking straight after unlocking keeps the new orientation" {
+  var rig = locked_and_twisted([90.0])
+  rig.unlock()
+  rig.tracker.lock()
+  expect rig.tracker.locked_to() == :landscape_left and rig.tracker.suggestion() is none
+  rig.twist([0.0])
+  expect rig.turns == [:landscape_left] and rig.suggestion == :portrait
+}
+
+test "unlocking in the middle of a shake or a flip neither hides nor repeats it" {
+  var rig = locked_and_twisted([90.0])
+  shaken = each(0s, 250ms, 1s)
+  rig.shake(shaken)
+  rig.unlock()
+  rig.shake(1.25s - shaken)
+  rig.hold(1s)
+  expect rig.gestures == [:shake]
+
+  rig.tracker.lock()
+  rig.twist([0.0])
+  rig.turn_to(Attitude { incline: 120.0 }, 300ms)
+  rig.unlock()
+  expect rig.turns == [:landscape_left, :portrait]
+  rig.turn_to(Attitude { incline: 180.0 }, 200ms)
+  rig.hold(2s)
+  expect rig.gestures == [:shake, :flip]
+}
+
+// Unlocking takes no suggestion that's been withdrawn, or has gone stale.
+
 test "unlocking with nothing suggested leaves the screen as it is" {
   var rig = locked_and_twisted([55.0])
   expect rig.suggestion is none
@@ -48,24 +112,6 @@ test "unlocking doesn't take a suggestion that the screen no longer allows" {
   rig.unlock()
   rig.hold(5s)
   expect rig.turns == [] and rig.tracker.orientation() == :portrait
-}
-
-test "unlocking only takes the latest suggestion" {
-  var rig = locked_and_twisted([90.0, 180.0])
-  expect rig.suggestion == :upside_down
-  rig.unlock()
-  expect rig.turns == [:upside_down]
-  rig.hold(5s)
-  expect rig.turns == [:upside_down]
-}
-
-test "locking straight after unlocking keeps the new orientation" {
-  var rig = locked_and_twisted([90.0])
-  rig.unlock()
-  rig.tracker.lock()
-  expect rig.tracker.locked_to() == :landscape_left and rig.tracker.suggestion() is none
-  rig.twist([0.0])
-  expect rig.turns == [:landscape_left] and rig.suggestion == :portrait
 }
 
 test "unlocking doesn't take a suggestion that was withdrawn on a table" {
@@ -87,22 +133,36 @@ test "unlocking doesn't take a suggestion that a calibration withdrew" {
   expect rig.turns == [] and rig.tracker.locked_to() is none
 }
 
-test "a tap that has ended doesn't delay unlocking's turn" {
-  var rig = locked_and_twisted([90.0, 55.0])
-  rig.tracker.set_touches(1)
-  rig.hold(100ms)
-  rig.tracker.set_touches(0)
+test "unlocking doesn't take a suggestion that the device has turned far away from" {
+  var rig = locked_and_twisted([90.0])
+  rig.turn_to(Attitude { incline: 60.0, roll: -45.0 }, 500ms)
+  rig.hold(5s)
+  expect rig.suggestion == :landscape_left
   rig.unlock()
-  expect rig.turns == [:landscape_left]
+  rig.hold(5s)
+  expect rig.turns == []
 }
 
-test "a new correction doesn't delay unlocking's turn" {
-  var rig = locked_and_twisted([90.0, 55.0])
-  rig.tracker.set_correction(skewed_sensor)
-  rig.hold(each(0s, 20ms, 100ms))
+test "unlocking doesn't take a suggestion that the device turned back from under a finger" {
+  var rig = locked_and_twisted([90.0])
+  rig.tracker.set_touches(1)
+  rig.twist([0.0])
+  rig.hold(1s)
+  rig.tracker.set_touches(0)
   rig.unlock()
-  expect rig.turns == [:landscape_left]
+  rig.twist([0.0, 40.0])
+  expect rig.turns == []
 }
+
+test "unlocking in the middle of a quick twist back doesn't turn there and back" {
+  var rig = locked_and_twisted([90.0])
+  rig.turn_to(Attitude { incline: 60.0, roll: 15.0 }, 300ms)
+  rig.unlock()
+  rig.hold(2s)
+  expect rig.turns == []
+}
+
+// Unlocking's turn waits until the screen is free.
 
 // Each way that a suggestion can be on offer while the screen mustn't turn.
 type Hindrance = touch | knock | shake | laying_down | push | dip | new_correction | restart | gap
@@ -140,6 +200,13 @@ fn hindered(hindrance: Hindrance) -> Rig {
   rig
 }
 
+// It was unlocked with landscape left on offer, by a finger that's still down.
+fn unlocked_by_a_finger() -> Rig {
+  var rig = hindered(:touch)
+  rig.unlock()
+  rig
+}
+
 test "unlocking doesn't turn the screen while the device is flat, shaken or touched" {
   var rig = hindered(each(Hindrance.all))
   expect rig.tracker.suggestion() == :landscape_left
@@ -160,19 +227,34 @@ test "a waiting turn comes once the screen is free, with the grip still relaxed"
   expect rig.turns == [:landscape_left, :portrait]
 }
 
-// It was unlocked with landscape left on offer, by a finger that's still down.
-fn unlocked_by_a_finger() -> Rig {
-  var rig = hindered(:touch)
-  rig.unlock()
-  rig
-}
-
 test "a waiting turn comes at the first sample after a touch, and unlocking again does nothing" {
   var rig = unlocked_by_a_finger()
   rig.hold(each(0s, 5s))
   rig.tracker.set_touches(0)
   if each(false, true) { rig.unlock() }
   expect rig.turns == [] and rig.tracker.orientation() == :portrait
+  rig.hold(20ms)
+  expect rig.turns == [:landscape_left]
+}
+
+test "after a restart, unlocking waits until a low device can't be in a dip in the road" {
+  var rig = locked_and_twisted([90.0])
+  rig.rest_on([Attitude { incline: 26.0, roll: 90.0 }])
+  rig.tracker.restart()
+  rig.hold(400ms)
+  rig.unlock()
+  rig.hold(100ms)
+  expect rig.turns == []
+  rig.hold(20ms)
+  expect rig.turns == [:landscape_left]
+}
+
+test "a waiting turn outlasts a restart, and comes once the device is seen to be calm" {
+  var rig = unlocked_by_a_finger()
+  rig.tracker.restart()
+  rig.tracker.set_touches(0)
+  rig.hold(360ms)
+  expect rig.turns == []
   rig.hold(20ms)
   expect rig.turns == [:landscape_left]
 }
@@ -188,6 +270,27 @@ test "a waiting turn outlasts a shake and a calibration" {
   rig.hold(500ms)
   expect rig.turns == [:landscape_left]
 }
+
+test "a turn waits while the device is twisted over 112.5° away, and comes if it's brought back" {
+  // Neither of the orientations beside landscape left is allowed.
+  (roll, is_too_far) = each((-21.0, false), (-24.0, true), (201.0, false), (204.0, true))
+  var rig = Rig.noiseless(Attitude { incline: 60.0, roll: 270.0 })
+  rig.tracker.allow([:landscape_left, :landscape_right])
+  rig.tracker.lock()
+  rig.twist([90.0])
+  rig.tracker.set_touches(1)
+  rig.twist([roll])
+  rig.turns = []
+  if each(false, true) { rig.tracker.set_touches(0) }
+  rig.unlock()
+  rig.tracker.set_touches(0)
+  rig.hold(5s)
+  expect rig.turns.is_empty() == is_too_far
+  rig.twist([if roll < 0.0 { 0.0 } else { 180.0 }])
+  expect rig.turns == [:landscape_left]
+}
+
+// What ends a waiting turn, and what doesn't.
 
 test "a waiting turn gives way to another orientation, without turning there and back" {
   var rig = unlocked_by_a_finger()
@@ -217,6 +320,19 @@ test "a waiting turn is dropped if a new screen forbids it" {
   expect rig.turns == []
 }
 
+test "a waiting turn isn't made again if a new screen has already made it" {
+  var rig = locked_and_twisted([90.0])
+  rig.tracker.set_touches(1)
+  rig.unlock()
+  rig.twist([55.0])
+  rig.tracker.allow([:upside_down, :landscape_left])
+  expect rig.tracker.orientation() == :landscape_left
+  rig.hold(1s)
+  rig.tracker.set_touches(0)
+  rig.hold(2s)
+  expect rig.turns == [] and rig.tracker.orientation() == :landscape_left
+}
+
 test "locking drops a waiting turn, and the suggestion is back" {
   var rig = unlocked_by_a_finger()
   rig.tracker.lock()
@@ -225,25 +341,6 @@ test "locking drops a waiting turn, and the suggestion is back" {
   expect rig.turns == [] and rig.suggestion == :landscape_left
   rig.unlock()
   expect rig.turns == [:landscape_left]
-}
-
-test "unlocking in the middle of a shake or a flip neither hides nor repeats it" {
-  var rig = locked_and_twisted([90.0])
-  shaken = each(0s, 250ms, 1s)
-  rig.shake(shaken)
-  rig.unlock()
-  rig.shake(1.25s - shaken)
-  rig.hold(1s)
-  expect rig.gestures == [:shake]
-
-  rig.tracker.lock()
-  rig.twist([0.0])
-  rig.turn_to(Attitude { incline: 120.0 }, 300ms)
-  rig.unlock()
-  expect rig.turns == [:landscape_left, :portrait]
-  rig.turn_to(Attitude { incline: 180.0 }, 200ms)
-  rig.hold(2s)
-  expect rig.gestures == [:shake, :flip]
 }
 
 test "a waiting turn is dropped when the device is laid flat" {
@@ -259,31 +356,21 @@ test "a waiting turn is dropped when the device is laid flat" {
   expect rig.turns == [] and rig.gestures == [:lift]
 }
 
-test "unlocking doesn't take a suggestion that the device has turned far away from" {
-  var rig = locked_and_twisted([90.0])
-  rig.turn_to(Attitude { incline: 60.0, roll: -45.0 }, 500ms)
-  rig.hold(5s)
-  expect rig.suggestion == :landscape_left
-  rig.unlock()
-  rig.hold(5s)
-  expect rig.turns == []
-}
+type Landing = gentle | hard | calibrating | sparse
 
-test "unlocking doesn't take a suggestion that the device turned back from under a finger" {
-  var rig = locked_and_twisted([90.0])
-  rig.tracker.set_touches(1)
-  rig.twist([0.0])
-  rig.hold(1s)
+test "lying flat drops a waiting turn, however briefly, and whatever else is going on" {
+  var rig = unlocked_by_a_finger()
+  landing = each(Landing.all)
+  if landing == :calibrating { rig.tracker.start_calibration() }
+  if landing == :sparse { rig.period = 1s }
+  rig.turn_to(Attitude { incline: each(0.0, 10.0, 180.0), roll: 55.0 }, 500ms)
+  if landing == :hard { rig.push(20ms, _ => vec3(0.0, 0.0, 30.0)) }
+  rig.hold(240ms)
+  rig.period = 20ms
+  rig.tracker.cancel_calibration()
   rig.tracker.set_touches(0)
-  rig.unlock()
-  rig.twist([0.0, 40.0])
+  rig.rest_on([Attitude { incline: 60.0, roll: 55.0 }])
   expect rig.turns == []
-}
-
-test "unlocking takes a suggestion that the grip has relaxed from by 60°" {
-  var rig = locked_and_twisted([90.0, 30.0])
-  rig.unlock()
-  expect rig.turns == [:landscape_left]
 }
 
 test "a shake that throws gravity flat doesn't drop a waiting turn" {
@@ -316,85 +403,6 @@ test "no shake drops a waiting turn if the device is held 30° or more from leve
   rig.tracker.set_touches(0)
   rig.hold(2s)
   expect rig.turns == [:landscape_left]
-}
-
-type Landing = gentle | hard | calibrating | sparse
-
-test "lying flat drops a waiting turn, however briefly, and whatever else is going on" {
-  var rig = unlocked_by_a_finger()
-  landing = each(Landing.all)
-  if landing == :calibrating { rig.tracker.start_calibration() }
-  if landing == :sparse { rig.period = 1s }
-  rig.turn_to(Attitude { incline: each(0.0, 10.0, 180.0), roll: 55.0 }, 500ms)
-  if landing == :hard { rig.push(20ms, _ => vec3(0.0, 0.0, 30.0)) }
-  rig.hold(240ms)
-  rig.period = 20ms
-  rig.tracker.cancel_calibration()
-  rig.tracker.set_touches(0)
-  rig.rest_on([Attitude { incline: 60.0, roll: 55.0 }])
-  expect rig.turns == []
-}
-
-test "a turn waits while the device is twisted over 112.5° away, and comes if it's brought back" {
-  // Neither of the orientations beside landscape left is allowed.
-  (roll, is_too_far) = each((-21.0, false), (-24.0, true), (201.0, false), (204.0, true))
-  var rig = Rig.noiseless(Attitude { incline: 60.0, roll: 270.0 })
-  rig.tracker.allow([:landscape_left, :landscape_right])
-  rig.tracker.lock()
-  rig.twist([90.0])
-  rig.tracker.set_touches(1)
-  rig.twist([roll])
-  rig.turns = []
-  if each(false, true) { rig.tracker.set_touches(0) }
-  rig.unlock()
-  rig.tracker.set_touches(0)
-  rig.hold(5s)
-  expect rig.turns.is_empty() == is_too_far
-  rig.twist([if roll < 0.0 { 0.0 } else { 180.0 }])
-  expect rig.turns == [:landscape_left]
-}
-
-test "unlocking in the middle of a quick twist back doesn't turn there and back" {
-  var rig = locked_and_twisted([90.0])
-  rig.turn_to(Attitude { incline: 60.0, roll: 15.0 }, 300ms)
-  rig.unlock()
-  rig.hold(2s)
-  expect rig.turns == []
-}
-
-test "after a restart, unlocking waits until a low device can't be in a dip in the road" {
-  var rig = locked_and_twisted([90.0])
-  rig.rest_on([Attitude { incline: 26.0, roll: 90.0 }])
-  rig.tracker.restart()
-  rig.hold(400ms)
-  rig.unlock()
-  rig.hold(100ms)
-  expect rig.turns == []
-  rig.hold(20ms)
-  expect rig.turns == [:landscape_left]
-}
-
-test "a waiting turn outlasts a restart, and comes once the device is seen to be calm" {
-  var rig = unlocked_by_a_finger()
-  rig.tracker.restart()
-  rig.tracker.set_touches(0)
-  rig.hold(360ms)
-  expect rig.turns == []
-  rig.hold(20ms)
-  expect rig.turns == [:landscape_left]
-}
-
-test "a waiting turn isn't made again if a new screen has already made it" {
-  var rig = locked_and_twisted([90.0])
-  rig.tracker.set_touches(1)
-  rig.unlock()
-  rig.twist([55.0])
-  rig.tracker.allow([:upside_down, :landscape_left])
-  expect rig.tracker.orientation() == :landscape_left
-  rig.hold(1s)
-  rig.tracker.set_touches(0)
-  rig.hold(2s)
-  expect rig.turns == [] and rig.tracker.orientation() == :landscape_left
 }
 
 test "a device that's only flat while it's shaken keeps its waiting turn" {
