@@ -1,4 +1,5 @@
 import motion { Orientation }
+import vectors { vec3 }
 import ./rig { Attitude, Rig, locked_and_twisted, upright, wave }
 
 test "a locked screen only suggests, until it's unlocked" {
@@ -69,4 +70,20 @@ test "the locked orientation comes back after a screen that didn't allow it" {
   rig.tracker.allow(Orientation.all)
   rig.hold(20ms)
   expect rig.tracker.orientation() == :portrait and rig.suggestion == :landscape_left
+}
+
+test "a hard shake can withdraw a suggestion, as README.md warns" {
+  var rig = locked_and_twisted([90.0, 55.0], Rig.noiseless(Attitude { incline: 45.0 }))
+  expect rig.suggestion == :landscape_left
+  rig.push(1s, seconds => vec3(0.0, 0.0, 30.0 * wave(3.0, seconds)))
+  rig.hold(2s)
+  expect rig.suggestion is none
+}
+
+test "a suggestion outlasts a gap of an hour, as README.md warns" {
+  var rig = locked_and_twisted([90.0])
+  rig.now += 1h
+  rig.attitude.roll = 30.0
+  rig.hold(1m)
+  expect rig.suggestion == :landscape_left
 }

@@ -1,6 +1,7 @@
 // Even shakes, of every shape and pace, and what's too quick or too slow to be one.
 
 import math { tau }
+import motion { Sample, Tracker }
 import vectors { vec3 }
 import ./rig { Attitude, Percent, Rate, Rig, between, upright, wave }
 
@@ -148,4 +149,16 @@ test "knocks that each bounce straight back aren't a shake" {
   }
 
   expect rig.gestures == []
+}
+
+test "a shake can be missed if samples are stamped in batches, as README.md warns" {
+  (batch, shakes) = each((1, 1), (10, 0))
+  var tracker = Tracker.new(), count = 0
+  for i in 0..200 {
+    acceleration = vec3(22.0 * wave(5.0, F64(i) / 50.0), 9.81, 0.0)
+    update = tracker.add(Sample { at: 20ms * (i - i % batch), acceleration })
+    if update.gesture == :shake { count += 1 }
+  }
+
+  expect count == shakes
 }

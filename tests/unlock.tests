@@ -162,6 +162,14 @@ test "unlocking in the middle of a quick twist back doesn't turn there and back"
   expect rig.turns == []
 }
 
+test "unlocking straight after accepting a suggestion can lose the turn, as README.md warns" {
+  var rig = locked_and_twisted([90.0, 55.0])
+  expect rig.tracker.accept_suggestion()
+  rig.unlock()
+  rig.hold(5s)
+  expect rig.turns == []
+}
+
 // Unlocking's turn waits until the screen is free.
 
 // Each way that a suggestion can be on offer while the screen mustn't turn.

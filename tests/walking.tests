@@ -1,6 +1,8 @@
 import motion { Vector }
 import vectors { vec3 }
-import ./rig { Attitude, Percent, Rate, Rig, between, face_down, face_up, upright, wave }
+import ./rig {
+  Attitude, Percent, Rate, Rig, between, face_down, face_up, locked_and_twisted, upright, wave,
+}
 
 // `bounce` and `heel` are in m/s², and `swing` is how many degrees the device rocks each way.
 data Gait { steps_per_second: F64, bounce: F64, heel: F64, swing: F64 }
@@ -182,4 +184,33 @@ test "no bump of up to 0.2 s is a shake, wherever in a stride it comes" (
   })
 
   expect rig.gestures == []
+}
+
+test "a low bag that swings across a boundary turns the screen at every step, as README.md warns" {
+  var rig = Rig.noiseless(Attitude { incline: 25.0, roll: 45.0 })
+  middle = rig.attitude.gravity() / 9.81
+  across = upright(135.0).gravity() / 9.81
+  rig.play(20s, seconds => {
+    angle = (25.0 * wave(stroll.steps_per_second / 2.0, seconds)).to_radians()
+    strength = 9.81 + stroll.bounce * wave(stroll.steps_per_second, seconds)
+    (middle * angle.cos() + across * angle.sin()) * strength
+  })
+
+  expect rig.turns.size == 26 and rig.gestures == []
+}
+
+test "on a walk, unlocking often waits a moment, as README.md warns" {
+  var waits = 0
+  for i in 0..50 {
+    var rig = locked_and_twisted([90.0], Rig.noiseless(Attitude { incline: 45.0 }))
+    attitude = rig.attitude
+    walked = 2s + 20ms * i
+    rig.walk(walk, walked)
+    rig.unlock()
+    if rig.turns == [] { waits += 1 }
+    rig.play(300ms, seconds => walk.acceleration(attitude, seconds + walked.float_seconds()))
+    expect rig.turns == [:landscape_left]
+  }
+
+  expect waits == 23
 }
